@@ -1,0 +1,17 @@
+#!/bin/sh
+# Runs the built program, $PROGRAM, on a real disk. It starts in an empty folder.
+set -eu
+
+mkdir kitchen
+cp "$(dirname "$0")/../example/menu.json" kitchen/
+chase() { "$PROGRAM" --kitchen kitchen "$@"; }
+
+# Runs a command, and checks that it prints the text.
+prints() {
+  text=$1
+  shift
+  "$@" > out
+  grep -qF -- "$text" out || { echo "$*: expected '$text', but got: $(cat out)"; exit 1; }
+}
+
+prints 'patty, bun, fries' chase menu
