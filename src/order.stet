@@ -1,0 +1,79 @@
+// An order as it was last accepted, and the ticket that stands behind each of its components.
+import json { Json }
+import ./food { Name, Recipe, Request }
+import ./ticket { Progress, Ticket }
+
+// One component of one dish. A ticket is moved into a part and out of it, and never shared.
+pub type Part { pub readonly recipe: Recipe, pub readonly ticket: Ticket? }
+  // Whether it's new, kept or reused, the food is exactly what was asked for.
+  claim if @ticket is some(held) { held.recipe.food == @recipe.food }
+  claim every method { @recipe == old @recipe }
+
+pub data Dish { title: Text, parts: List<Part> }
+
+pub data Order { name: Name, revision: Int, dishes: List<Dish> }
+
+pub Part is Json
+pub Order is Json
+
+pub fn Part.accepts(self, offered: Ticket) -> Bool {
+  // No modification is missing, and none is added.
+  claim if result {
+    offered.recipe.food.component == @recipe.food.component and every name: Name {
+      offered.recipe.food.modifications.has(name) == @recipe.food.modifications.has(name)
+    }
+  }
+
+  offered.recipe.food == @recipe.food
+}
+
+pub fn Part.fill(edit self, take offered: Ticket) {
+  require @ticket is none and @accepts(offered)
+  claim @ticket == old offered
+
+  @ticket = offered
+}
+
+pub fn Part.clear(edit self) { @ticket = none }
+
+pub fn Part.set_progress(edit self, progress: Progress) {
+  if edit @ticket is some(held) { held.progress = progress }
+}
+
+pub fn Dish.is_ready(self) -> Bool {
+  claim result == every part in @parts { is_finished_as_asked(part) }
+
+  @parts.all(part => part.ticket is some(held) and held.progress is :done(_))
+}
+
+pub spec fn is_finished_as_asked(part: Part) -> Bool {
+  part.ticket is some(held) and held.progress is :done(_) and held.recipe.food == part.recipe.food
+}
+
+fn Dish.new(request: Request) -> Dish {
+  claim result.is_for(request)
+
+  Dish { title: request.title, parts: request.recipes.map(recipe => Part { recipe, ticket: none }) }
+}
+
+pub fn Dish.is_for(self, request: Request) -> Bool {
+  @title == request.title
+    and @parts.size == request.recipes.size
+    and every i in 0..@parts.size { @parts[i].recipe.food == request.recipes[i].food }
+}
+
+pub fn Order.new(name: Name, requests: [Request]) -> Order {
+  claim result.name == name and result.asks_for(requests)
+
+  Order { name, revision: 1, dishes: requests.map(request => Dish.new(request)) }
+}
+
+pub fn Order.asks_for(self, requests: [Request]) -> Bool {
+  @dishes.size == requests.size and every i in 0..requests.size { @dishes[i].is_for(requests[i]) }
+}
+
+pub fn Order.is_ready(self) -> Bool { @dishes.all(dish => dish.is_ready()) }
+
+pub fn Order.tickets(self) -> List<Ticket> {
+  @dishes.flat_map(dish => dish.parts.filter_map(part => part.ticket))
+}

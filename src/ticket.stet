@@ -1,0 +1,15 @@
+// A ticket asks a station for one portion of one component.
+import json { Json }
+import ./food { Recipe }
+
+pub type Progress = waiting | cooking(since: Moment) | done(since: Moment)
+
+// The progress isn't saved. The name of the ticket's file is the only record of it, so the two can
+// never disagree.
+pub data Ticket { number: Int, recipe: Recipe, progress: Progress = :waiting }
+
+pub Ticket is Json { skip progress }
+
+pub fn Ticket.is_started(self) -> Bool { @progress is not :waiting }
+
+pub fn Ticket.title(self) -> Text { "#{@number} {@recipe.food.title()}" }
