@@ -1,5 +1,7 @@
 // These tests run the real main on a simulated machine.
-import server/scenarios { CommandResult, run_command }
+import server/scenarios {
+  CommandResult, check_all_or_nothing, read_file, remove_file, run_command, write_file,
+}
 import ./samples { menu_json }
 
 with scenarios
@@ -38,4 +40,60 @@ test "a folder without a menu isn't a kitchen" {
   in_kitchen(() => {
     expect refusal("-k cellar menu") == `chase: "cellar/menu.json": no such file or folder`
   })
+}
+
+test "an order puts a ticket for each component on its station's rail" {
+  in_kitchen(() => {
+    expect chase("show") == "no open orders"
+    expect chase("order t4 steak-frites+rare salad") == """
+      t4, revision 1: not ready
+        steak-frites+rare  not ready
+          #1 steak+rare    waiting at grill
+          #2 fries         waiting at fryer
+        salad              not ready
+          #3 salad         waiting at larder
+      """
+    expect read_file("stations/grill/1.waiting")
+      == `{"food":{"component":"steak","modifications":["rare"]},"station":"grill","seconds":480}`
+    expect chase("show t4") == chase("show")
+  })
+}
+
+test "an order that's sent again isn't cooked twice" {
+  in_kitchen(() => {
+    status = chase("order t4 fries")
+    expect chase("order t4 fries")
+      == "nothing has changed, since the order has these dishes already\n{status}"
+    expect refusal("order t4 salad") == "chase: order t4 is already open with other dishes"
+    expect refusal("order t5 salad soup") == "chase: the menu has no soup"
+    expect refusal("show t5") == "chase: there's no open order t5"
+    expect chase("show") == status
+  })
+}
+
+test "a ticket whose file was removed is ordered again" {
+  in_kitchen(() => {
+    _ = chase("order t4 fries")
+    remove_file("stations/fryer/1.waiting")
+    expect run_command("show").stderr == """
+      meanwhile: lost     #1 fries  of t4, since its file is gone
+      meanwhile: ordered  #2 fries  for t4
+
+      """
+    expect chase("show").contains("#2 fries  waiting")
+  })
+}
+
+test "a book that's damaged or older than the tickets stops the terminals" {
+  in_kitchen(() => {
+    _ = chase("order t4 fries")
+    write_file("book.json", "\{")
+    expect refusal("order t5 salad").starts_with("chase: book.json: ")
+    remove_file("book.json")
+    expect refusal("order t5 salad") == "chase: book.json is older than ticket #1 at fryer"
+  })
+}
+
+test "whatever fails, an order is taken whole or not at all" {
+  in_kitchen(() => check_all_or_nothing("order t4 steak-frites", reads: ["show"]))
 }

@@ -1,6 +1,9 @@
 // What a waiter sees.
 import unicode
+import ./book { Book, Event }
 import ./menu { Menu }
+import ./order { Order }
+import ./ticket { Ticket }
 
 pub fn dishes(offered: Menu) -> Text {
   var rows = List<List<Text>>()
@@ -10,4 +13,50 @@ pub fn dishes(offered: Menu) -> Text {
   }
 
   unicode.format_table(rows, [])
+}
+
+pub fn events(news: [Event]) -> Text {
+  unicode.format_table(news.map(event => event_row(event)), [])
+}
+
+fn event_row(event: Event) -> List<Text> {
+  title = event.ticket.title()
+  match event.outcome {
+    :ordered => ["ordered", title, "for {event.order}"]
+    :caught => ["caught", title, "withdrawn from {event.order} before cooking"]
+    :lost => ["lost", title, "of {event.order}, since its file is gone"]
+  }
+}
+
+pub fn order_status(shown: Order) -> Text {
+  state = if shown.is_ready() { "ready" } else { "not ready" }
+  "{shown.name}, revision {shown.revision}: {state}\n{plates(shown)}"
+}
+
+fn plates(shown: Order) -> Text {
+  var rows = List<List<Text>>()
+  for dish in shown.dishes {
+    rows.push(["  {dish.title}", if dish.is_ready() { "ready" } else { "not ready" }])
+    for part in dish.parts {
+      held = part.ticket else panic("a turn gives every part a ticket")
+      rows.push(["    {held.title()}", whereabouts(held)])
+    }
+  }
+
+  unicode.format_table(rows, [])
+}
+
+fn whereabouts(held: Ticket) -> Text {
+  stage = match held.progress {
+    :waiting => "waiting"
+    :cooking(_) => "cooking"
+    :done(_) => "done"
+  }
+
+  "{stage} at {held.recipe.station}"
+}
+
+pub fn board(state: Book) -> Text {
+  if state.orders.is_empty() { return "no open orders\n" }
+  state.orders.map(shown => order_status(shown)).join("")
 }

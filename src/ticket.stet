@@ -13,3 +13,6 @@ pub Ticket is Json { skip progress }
 pub fn Ticket.is_started(self) -> Bool { @progress is not :waiting }
 
 pub fn Ticket.title(self) -> Text { "#{@number} {@recipe.food.title()}" }
+
+// What a look at a ticket's file finds. It's lost if someone has removed the file.
+pub type Sighting = found(Progress) | withdrawn | lost

@@ -1,0 +1,103 @@
+// The open orders, and the tickets that were issued for them. It touches no files: the terminal
+// tells it what's on the rails.
+import json { Json }
+import ./food { Name, Request }
+import ./order { Order, Part }
+import ./ticket { Sighting, Ticket }
+
+pub type Book {
+  pub readonly next_ticket: Int = 1,
+  pub readonly orders: List<Order> = [],  // oldest first
+  news: List<Event> = [],
+}
+
+pub Book is Json {
+  is_saved = true
+  skip news
+}
+
+// Something that happened to one of an order's tickets.
+pub data Event { order: Name, ticket: Ticket, outcome: Outcome }
+pub type Outcome = ordered | caught | lost
+
+pub type Refusal = not_open(Name) | already_open(Name)
+
+pub Refusal is Shown {
+  fn text(self) -> LogLine {
+    match self {
+      :not_open(name) => "there's no open order {name}"
+      :already_open(name) => "order {name} is already open with other dishes"
+    }
+  }
+}
+
+pub fn Book.new() -> Book { Book {} }
+
+fn Book.position(self, name: Name) -> Size {
+  @orders.find_where(order => order.name == name) else fail Refusal.not_open(name)
+}
+
+pub fn Book.order(self, name: Name) -> read Order { @orders[@position(name)] }
+
+pub fn Book.tickets(self) -> List<Ticket> { @orders.flat_map(order => order.tickets()) }
+
+pub fn Book.take_news(edit self) -> List<Event> { replace(edit @news, []) }
+
+// Accepts a new order. Returns false if it's there already, so that a waiter can safely try again.
+pub fn Book.open(edit self, name: Name, requests: [Request]) -> Bool {
+  claim if succeeds {
+    @orders.any(order => order.name == name and order.asks_for(requests))
+  }
+
+  claim if (old @orders).any(order => order.name == name) { @orders == old @orders }
+
+  if @orders.first_where(order => order.name == name) is some(existing) {
+    if not existing.asks_for(requests) { fail Refusal.already_open(name) }
+    return false
+  }
+
+  @orders.push(Order.new(name, requests))
+  true
+}
+
+fn edit_parts<E>(edit orders: List<Order>, change: fn(Name, edit Part) fails E) {
+  for edit order in orders {
+    for edit dish in order.dishes {
+      for edit part in dish.parts { change(order.name, edit part) }
+    }
+  }
+}
+
+// Notes where a part's ticket was seen. One that will never be cooked leaves the part empty.
+fn note(name: Name, edit part: Part, sighting: Sighting, edit news: List<Event>) {
+  held = part.ticket else panic("only a part that has a ticket is looked for")
+  match sighting {
+    :found(progress) => return part.set_progress(progress)
+    :withdrawn => news.push(Event { order: name, ticket: held, outcome: :caught })
+    :lost => news.push(Event { order: name, ticket: held, outcome: :lost })
+  }
+
+  part.clear()
+}
+
+// Catches up with what the stations have done.
+pub fn Book.observe<E>(edit self, locate: fn(Ticket) -> Sighting fails E) {
+  edit_parts(edit @orders, (name, edit part) => {
+    if part.ticket is some(held) { note(name, edit part, locate(held), edit @news) }
+  })
+}
+
+// Gives a new ticket to each part that has none, and returns those tickets.
+pub fn Book.order_remainder(edit self) -> List<Ticket> {
+  var issued = List<Ticket>()
+  edit_parts(edit @orders, (name, edit part) => {
+    if part.ticket is not none { return }
+    new = Ticket { number: @next_ticket, recipe: part.recipe }
+    @next_ticket += 1
+    part.fill(new)
+    @news.push(Event { order: name, ticket: new, outcome: :ordered })
+    issued.push(new)
+  })
+
+  issued
+}

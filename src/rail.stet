@@ -1,0 +1,103 @@
+// A rail is one station's folder. Each ticket is a file there, such as 17.waiting, which moves from
+// stage to stage by rename:
+//
+//     draft -> waiting -> cooking -> done
+//                      -> withdrawn
+//
+// A station's claim and a terminal's withdrawal rename the same name, so the kernel lets just one
+// of them succeed. That's the only agreement between the two, and neither ever waits for the other.
+// The stages share a folder because a power cut can leave half of a move between two.
+import file_details
+import io
+import json
+import ./food { Name }
+import ./ticket { Sighting, Ticket }
+
+pub type Stage = draft | waiting | cooking | done | withdrawn
+
+pub table can_move(from: Stage, to: Stage) -> Bool {
+  :draft   | :waiting               => true
+  :waiting | :cooking or :withdrawn => true
+  :cooking | :done                  => true
+  _        | _                      => false
+}
+
+pub type Rail { pub readonly station: Text, pub readonly folder: Path }
+
+pub data Entry { number: Int, stage: Stage }
+
+pub fn Rail.of(kitchen: Path, station: Str) -> Rail {
+  Rail { station, folder: "{kitchen}/stations/{station}" }
+}
+
+pub fn Rail.create(kitchen: Path, station: Name) -> Rail {
+  rail = Rail.of(kitchen, station)
+  io.make_folders(rail.folder)
+  rail
+}
+
+// Includes the stations that have left the menu, which may still have tickets.
+pub fn all(kitchen: Path) -> List<Rail> {
+  entries = io.list("{kitchen}/stations") catch io.Error { reason: :missing, .. } { [] }
+  entries.filter(entry => entry.stat.kind is :folder).map(entry => Rail.of(kitchen, entry.name))
+}
+
+fn file_name(number: Int, stage: Stage) -> Text { "{number}.{stage.name}" }
+
+pub fn Rail.file(self, number: Int, stage: Stage) -> Path { "{@folder}/{file_name(number, stage)}" }
+
+fn parse_name(name: Str) -> Entry? {
+  (digits, suffix) = name.cut('.')
+  entry = Entry { number: try digits.to_int(), stage: try Stage.from_name(try suffix) }
+  if file_name(entry.number, entry.stage) == name { entry } else { none }
+}
+
+// Returns the tickets, oldest first. It may miss one that's being renamed, which `locate` doesn't.
+pub fn Rail.list(self) -> List<Entry> {
+  io.list_names(@folder).filter_map(name => parse_name(name)).sorted_by(entry => entry.number)
+}
+
+// Returns false if the ticket isn't at that stage, as when someone else moved it first. Call `sync`
+// before acting on the move. It's separate so that an amendment's renames follow each other at
+// once.
+pub fn Rail.move(self, number: Int, from: Stage, to: Stage) -> Bool {
+  proved require can_move(from, to)
+  claim if succeeds { result == (io.rename returned _) }
+
+  io.rename(
+    @file(number, from),
+    @file(number, to),
+    durable: false,
+  ) catch io.Error { reason: :missing, .. } {
+    return false
+  }
+
+  true
+}
+
+pub fn Rail.sync(self) { io.sync(@folder) }
+
+// Looks under each name in the order that a ticket goes through them, so it can't slip past. A
+// rename sets the file's change time, which therefore says when the stage began.
+pub fn Rail.locate(self, number: Int) -> Sighting {
+  if @entered(number, :waiting) is not none { return :found(:waiting) }
+  if @entered(number, :cooking) is some(since) { return :found(:cooking(since)) }
+  if @entered(number, :done) is some(since) { return :found(:done(since)) }
+  if @entered(number, :withdrawn) is not none { :withdrawn } else { :lost }
+}
+
+fn Rail.entered(self, number: Int, stage: Stage) -> Moment? {
+  (try file_details.metadata(@file(number, stage), follow: false)).changed.moment()
+}
+
+// Writes the tickets where no station looks. The rails still need a `sync`.
+pub fn write_drafts(kitchen: Path, tickets: [Ticket]) {
+  var files = List<Path>()
+  for new in tickets {
+    file = Rail.create(kitchen, new.recipe.station).file(new.number, :draft)
+    io.save(file, json.encode(new.recipe), durable: false)
+    files.push(file)
+  }
+
+  io.sync_all(files)
+}

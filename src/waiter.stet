@@ -1,0 +1,34 @@
+// The waiters' commands. Each returns what to print, so that a slow reader can't hold up the lock.
+import io
+import ./food { Name }
+import ./menu { Menu }
+import ./report
+import ./terminal { Turn }
+
+// What a turn finds to catch up on isn't part of its command's answer, so it goes to standard
+// error.
+fn begin(kitchen: Path, offered: Menu) -> Turn {
+  var turn = Turn.begin(kitchen, offered)
+  for line in report.events(turn.book.take_news()).lines() { io.print_error("meanwhile: {line}") }
+  turn
+}
+
+const unchanged = "nothing has changed, since the order has these dishes already\n"
+
+pub fn order(kitchen: Path, offered: Menu, name: Name, dishes: [Text]) -> Text {
+  requests = dishes.map(dish => offered.split(dish))
+  var turn = begin(kitchen, offered)
+  is_new = turn.book.open(name, requests)
+  turn.accept()
+  status = report.order_status(turn.book.order(name))
+  if is_new { status } else { unchanged + status }
+}
+
+pub fn show(kitchen: Path, offered: Menu, name: Name?) -> Text {
+  turn = begin(kitchen, offered)
+  if name is some(one) {
+    report.order_status(turn.book.order(one))
+  } else {
+    report.board(turn.book)
+  }
+}
