@@ -1,9 +1,12 @@
 // The command line. Every terminal and station is a run of this program, in a folder they share.
 import cli
+import error
 import io
 import ./food { Name }
 import ./menu
+import ./rail { Rail }
 import ./report
+import ./station
 import ./waiter
 
 // Takes and amends a restaurant's orders, while its kitchen cooks them.
@@ -15,9 +18,10 @@ data Chase {
 Chase is cli.Cli { kitchen as "-k --kitchen FOLDER", command as "COMMAND" }
 
 type Command =
-  | menu                               // list the dishes and their modifications
-  | order(name: Name, dishes: Dishes)  // open an order, as in: order t4 steak-frites+rare salad
-  | show(name: Name?)                  // show one order, or the whole kitchen
+  | menu                                  // list the dishes and their modifications
+  | order(name: Name, dishes: Dishes)     // open an order, as in: order t4 steak-frites+rare salad
+  | show(name: Name?)                     // show one order, or the whole kitchen
+  | station(name: Name, station.Options)  // cook at a station, one ticket at a time
 
 type Dishes = List<Text> where it.size > 0
 
@@ -27,6 +31,10 @@ fn run(kitchen: Path, command: Command) {
     :menu => report.dishes(offered)
     :order(name, dishes) => waiter.order(kitchen, offered, name, dishes)
     :show(name) => waiter.show(kitchen, offered, name)
+    :station(name, options) => {
+      if not offered.stations.has(name) { fail error.other("the menu has no station {name}") }
+      return station.work(Rail.create(kitchen, name), options)
+    }
   }
 
   io.write_stdout(answer)

@@ -1,28 +1,8 @@
 // These tests run the real main on a simulated machine.
-import server/scenarios {
-  CommandResult, check_all_or_nothing, read_file, remove_file, run_command, write_file,
-}
-import ./samples { menu_json }
+import server/scenarios { check_all_or_nothing, read_file, remove_file, run_command, write_file }
+import ./scenes { chase, in_kitchen, refusal }
 
 with scenarios
-
-fn in_kitchen(scene: fn()) {
-  scenarios.run(main, autostart: false, files: [("menu.json", menu_json.utf8_lossy())], scene)
-}
-
-// Runs a command that has to succeed, and returns what it printed, without the last newline.
-fn chase(arguments: Str) -> Text {
-  result = run_command(arguments)
-  expect (result.exit_code, result.stderr) == (0, "")
-  result.stdout.trim_suffix("\n")
-}
-
-// Runs a command that has to be refused, and returns why.
-fn refusal(arguments: Str) -> Text {
-  result = run_command(arguments)
-  expect (result.exit_code, result.stdout) == (1, "")
-  result.stderr.trim()
-}
 
 test "the menu lists each dish's components and modifications" {
   in_kitchen(() => {

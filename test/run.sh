@@ -15,3 +15,9 @@ prints() {
 }
 
 prints 'patty, bun, fries' chase menu
+prints '#1 fries  waiting' chase order t1 fries
+
+# The first cook leaves with the fries half done.
+printf '\n' | prints 'started #1 fries' chase station fryer
+printf '\n1\n' | prints 'took over #1 fries' chase station fryer
+prints 't1, revision 1: ready' chase show t1

@@ -1,0 +1,150 @@
+// One cook at one station. It never reads the book or waits for a terminal.
+//
+// A cook holds an flock on the ticket's file, which follows the file through its renames and ends
+// with the process. So a ticket that's cooking and unlocked has lost its cook, and can be taken
+// over.
+import cli
+import error
+import file_watch
+import io
+import json
+import tasks
+import ./food { Recipe }
+import ./rail { Rail, Stage }
+import ./ticket { Ticket }
+
+pub data Options {
+  timer: Bool,       // read no input, and finish each ticket after its time on the menu
+  until_idle: Bool,  // leave when there's nothing to take, and don't wait for more
+}
+
+pub Options is cli.Cli
+
+// inotify reports a new ticket at once, but not that a cook has died.
+const takeover_check = 2s
+
+unique type Held { ticket: Ticket, file: io.File }
+
+// Returns none if the ticket has moved on, or another cook has it.
+fn hold(at: Rail, number: Int, stage: Stage) -> Held? {
+  claim if succeeds and result is some(held) {
+    held.ticket.number == number and io.File.lock returned _
+  }
+
+  path = at.file(number, stage)
+  file = io.open_to_write(path, create: false) catch io.Error { reason: :missing, .. } {
+    return none
+  }
+
+  file.lock(0s) catch io.Error { reason: :busy, .. } { return none }
+  contents = file.read_all()
+  recipe = json.decode<Recipe>(contents) catch _ {
+    fail error.other("the file {file.name} is damaged. Remove it, and it will be ordered again")
+  }
+
+  Held { ticket: Ticket { number, recipe }, file }
+}
+
+fn claim_waiting(at: Rail, number: Int) -> Held? {
+  // A cook only gets a ticket by winning the rename.
+  claim if succeeds and result is some(held) {
+    held.ticket.number == number and Rail.move(_, number, :waiting, :cooking) returned true
+  }
+
+  held = try hold(at, number, :waiting)
+  if at.move(number, :waiting, :cooking) { held } else { none }
+}
+
+fn take_over(at: Rail, number: Int) -> Held? {
+  var held = try hold(at, number, :cooking)
+
+  // Its cook may have finished between the open and the lock.
+  :found(:cooking(since)) = at.locate(number) else return none
+  held.ticket.progress = :cooking(since)
+  held
+}
+
+// Takes an abandoned ticket if there is one, and otherwise the one that has waited longest.
+fn take_next(at: Rail) -> Held? {
+  entries = at.list()
+  for entry in entries {
+    if entry.stage is :cooking and take_over(at, entry.number) is some(held) { return held }
+  }
+
+  for entry in entries {
+    if entry.stage is :waiting and claim_waiting(at, entry.number) is some(held) { return held }
+  }
+
+  none
+}
+
+fn wait_for_ticket(at: Rail, edit watch: file_watch.TreeWatch, until_idle: Bool) -> Held? {
+  loop {
+    if take_next(at) is some(held) { return held }
+    if until_idle { return none }
+    tasks.limit_waits(takeover_check, () => wait_for_rename(edit watch))
+  }
+}
+
+// Trying a ticket's lock opens and closes its file, so an idle cook who woke for any change would
+// never rest.
+fn wait_for_rename(edit watch: file_watch.TreeWatch) {
+  while watch.next() is some(changes) {
+    if changes.any(change => change.kind is :moved_here | :events_lost) { return }
+  }
+}
+
+fn say(line: Str) { io.write_stdout("{line}\n") }
+
+fn announce(at: Rail, taken: Ticket) {
+  // If a power cut could undo the claim, the ticket could be withdrawn with its food half cooked.
+  claim before say(_) { Rail.sync returned _ }
+
+  at.sync()
+  say(if taken.is_started() { "took over {taken.title()}" } else { "started {taken.title()}" })
+}
+
+fn wait_for_timer(taken: Ticket) {
+  spent = if taken.progress is :cooking(since) { max(Clock.now() - since, 0s) } else { 0s }
+  if tasks.sleep(max(taken.recipe.cooking_time() - spent, 0s)) is not :woke {
+    fail error.other("the timer was interrupted")
+  }
+}
+
+// It takes the ticket's number, so that a stray Enter can't send out raw food. Returns false if the
+// cook has left.
+fn wait_for_cook(edit input: io.Reader, number: Int) -> Bool {
+  loop {
+    say("type {number} when it's done")
+    line = input.read_line() else return false
+    if line.trim().to_int() == number { return true }
+  }
+}
+
+fn finish(at: Rail, take held: Held) {
+  was_there = at.move(held.ticket.number, :cooking, :done)
+  at.sync()
+  title = held.ticket.title()
+  say(if was_there { "done {title}" } else { "lost {title}, since its file is gone" })
+}
+
+pub fn work(at: Rail, options: Options) {
+  // The watch begins before the first listing, so that no ticket can arrive unseen between the two.
+  var watch = file_watch.watch_tree(at.folder, []), input = io.stdin()
+  loop {
+    if not options.timer {
+      say("press Enter for the next ticket")
+      if input.read_line() is none { return }
+    }
+
+    held = wait_for_ticket(at, edit watch, options.until_idle) else return
+    announce(at, held.ticket)
+    if options.timer {
+      wait_for_timer(held.ticket)
+    } else if not wait_for_cook(edit input, held.ticket.number) {
+      return
+    }
+
+    finish(at, held)
+  }
+}
