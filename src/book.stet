@@ -2,7 +2,7 @@
 // tells it what's on the rails.
 import json { Json }
 import ./food { Name, Request }
-import ./order { Order, Part }
+import ./order { Order, Part, is_finished_as_asked }
 import ./ticket { Sighting, Ticket }
 
 pub type Book {
@@ -20,13 +20,14 @@ pub Book is Json {
 pub data Event { order: Name, ticket: Ticket, outcome: Outcome }
 pub type Outcome = ordered | caught | lost
 
-pub type Refusal = not_open(Name) | already_open(Name)
+pub type Refusal = not_open(Name) | already_open(Name) | not_ready(Name)
 
 pub Refusal is Shown {
   fn text(self) -> LogLine {
     match self {
       :not_open(name) => "there's no open order {name}"
       :already_open(name) => "order {name} is already open with other dishes"
+      :not_ready(name) => "order {name} isn't ready"
     }
   }
 }
@@ -58,6 +59,22 @@ pub fn Book.open(edit self, name: Name, requests: [Request]) -> Bool {
 
   @orders.push(Order.new(name, requests))
   true
+}
+
+// Closes an order whose dishes go out together, and returns it.
+pub fn Book.serve(edit self, name: Name) -> Order {
+  claim if succeeds { result.name == name and (old @orders).has(result) }
+  claim if succeeds {
+    every dish in result.dishes {
+      every part in dish.parts { is_finished_as_asked(part) }
+    }
+  }
+
+  claim if fails { @orders == old @orders }
+
+  at = @position(name)
+  if not @orders[at].is_ready() { fail Refusal.not_ready(name) }
+  @orders.remove(at)
 }
 
 fn edit_parts<E>(edit orders: List<Order>, change: fn(Name, edit Part) fails E) {

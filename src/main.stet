@@ -20,6 +20,7 @@ Chase is cli.Cli { kitchen as "-k --kitchen FOLDER", command as "COMMAND" }
 type Command =
   | menu                                  // list the dishes and their modifications
   | order(name: Name, dishes: Dishes)     // open an order, as in: order t4 steak-frites+rare salad
+  | serve(name: Name)                     // take a ready order to its guests, and close it
   | show(name: Name?)                     // show one order, or the whole kitchen
   | station(name: Name, station.Options)  // cook at a station, one ticket at a time
 
@@ -30,6 +31,7 @@ fn run(kitchen: Path, command: Command) {
   answer = match command {
     :menu => report.dishes(offered)
     :order(name, dishes) => waiter.order(kitchen, offered, name, dishes)
+    :serve(name) => waiter.serve(kitchen, offered, name)
     :show(name) => waiter.show(kitchen, offered, name)
     :station(name, options) => {
       if not offered.stations.has(name) { fail error.other("the menu has no station {name}") }

@@ -1,6 +1,6 @@
 // These tests run the real main on a simulated machine.
 import server/scenarios { check_all_or_nothing, read_file, remove_file, run_command, write_file }
-import ./scenes { chase, in_kitchen, refusal }
+import ./scenes { chase, cook_all, in_kitchen, refusal }
 
 with scenarios
 
@@ -76,4 +76,26 @@ test "a book that's damaged or older than the tickets stops the terminals" {
 
 test "whatever fails, an order is taken whole or not at all" {
   in_kitchen(() => check_all_or_nothing("order t4 steak-frites", reads: ["show"]))
+}
+
+test "an order is served once, and only when all of it is ready" {
+  in_kitchen(() => {
+    _ = chase("order t4 fries salad")
+    _ = cook_all("fryer")
+    expect refusal("serve t4") == "chase: order t4 isn't ready"
+
+    _ = cook_all("larder")
+    expect chase("serve t4") == """
+      t4, revision 1: served
+        fries       ready
+          #1 fries  done at fryer
+        salad       ready
+          #2 salad  done at larder
+      """
+    expect refusal("serve t4") == "chase: there's no open order t4"
+    expect read_file("stations/fryer/1.done") is none
+
+    // The name is free again, but the tickets' numbers aren't.
+    expect chase("order t4 fries").contains("#3 fries  waiting")
+  })
 }

@@ -33,6 +33,10 @@ pub fn order_status(shown: Order) -> Text {
   "{shown.name}, revision {shown.revision}: {state}\n{plates(shown)}"
 }
 
+pub fn served(shown: Order) -> Text {
+  "{shown.name}, revision {shown.revision}: served\n{plates(shown)}"
+}
+
 fn plates(shown: Order) -> Text {
   var rows = List<List<Text>>()
   for dish in shown.dishes {

@@ -20,3 +20,6 @@ pub fn refusal(arguments: Str) -> Text {
   expect (result.exit_code, result.stdout) == (1, "")
   result.stderr.trim()
 }
+
+// Has one cook finish all that a station has, and returns what it printed.
+pub fn cook_all(station: Str) -> Text { chase("station {station} --timer --until-idle") }

@@ -24,6 +24,13 @@ pub fn order(kitchen: Path, offered: Menu, name: Name, dishes: [Text]) -> Text {
   if is_new { status } else { unchanged + status }
 }
 
+pub fn serve(kitchen: Path, offered: Menu, name: Name) -> Text {
+  var turn = begin(kitchen, offered)
+  served = turn.book.serve(name)
+  turn.accept()
+  report.served(served)
+}
+
 pub fn show(kitchen: Path, offered: Menu, name: Name?) -> Text {
   turn = begin(kitchen, offered)
   if name is some(one) {
