@@ -3,11 +3,13 @@
 import json { Json }
 import ./food { Name, Request }
 import ./order { Order, Part, is_finished_as_asked }
-import ./ticket { Sighting, Ticket }
+import ./ticket { Progress, Sighting, Ticket }
 
 pub type Book {
   pub readonly next_ticket: Int = 1,
-  pub readonly orders: List<Order> = [],  // oldest first
+  pub readonly orders: List<Order> = [],     // oldest first
+  dropped: List<Leftover> = [],              // no longer wanted, and not yet chased
+  pub readonly spares: List<Leftover> = [],  // no longer wanted, but started
   news: List<Event> = [],
 }
 
@@ -16,11 +18,18 @@ pub Book is Json {
   skip news
 }
 
+// A ticket that an order has given up.
+pub data Leftover { order: Name, ticket: Ticket }
+
 // Something that happened to one of an order's tickets.
 pub data Event { order: Name, ticket: Ticket, outcome: Outcome }
-pub type Outcome = ordered | caught | lost
+pub type Outcome = ordered | caught | too_late | lost
 
-pub type Refusal = not_open(Name) | already_open(Name) | not_ready(Name)
+pub type Refusal =
+  | not_open(Name)
+  | already_open(Name)
+  | not_ready(Name)
+  | stale(Name, revision: Int)
 
 pub Refusal is Shown {
   fn text(self) -> LogLine {
@@ -28,6 +37,7 @@ pub Refusal is Shown {
       :not_open(name) => "there's no open order {name}"
       :already_open(name) => "order {name} is already open with other dishes"
       :not_ready(name) => "order {name} isn't ready"
+      :stale(name, revision) => "order {name} is at revision {revision}, so look at it again"
     }
   }
 }
@@ -40,7 +50,9 @@ fn Book.position(self, name: Name) -> Size {
 
 pub fn Book.order(self, name: Name) -> read Order { @orders[@position(name)] }
 
-pub fn Book.tickets(self) -> List<Ticket> { @orders.flat_map(order => order.tickets()) }
+pub fn Book.tickets(self) -> List<Ticket> {
+  @orders.flat_map(order => order.tickets()) + (@dropped + @spares).map(leftover => leftover.ticket)
+}
 
 pub fn Book.take_news(edit self) -> List<Event> { replace(edit @news, []) }
 
@@ -59,6 +71,35 @@ pub fn Book.open(edit self, name: Name, requests: [Request]) -> Bool {
 
   @orders.push(Order.new(name, requests))
   true
+}
+
+// Accepts a new list of dishes for an order. Returns false if it has them already. With `seen`, it
+// refuses to overwrite a revision that the waiter doesn't know of.
+pub fn Book.amend(edit self, name: Name, requests: [Request], seen: Int?) -> Bool {
+  claim if succeeds {
+    @orders.any(order => order.name == name and order.asks_for(requests))
+  }
+
+  claim if fails { @orders == old @orders }
+
+  at = @position(name)
+  edit order = @orders[at]
+  if order.asks_for(requests) { return false }
+  if seen is some(revision) and revision != order.revision {
+    fail Refusal.stale(name, order.revision)
+  }
+
+  @drop(name, order.amend(requests))
+  true
+}
+
+pub fn Book.cancel(edit self, name: Name) {
+  canceled = @orders.remove(@position(name))
+  @drop(name, canceled.tickets())
+}
+
+fn Book.drop(edit self, name: Name, tickets: [Ticket]) {
+  for unwanted in tickets { @dropped.push(Leftover { order: name, ticket: unwanted }) }
 }
 
 // Closes an order whose dishes go out together, and returns it.
@@ -102,6 +143,40 @@ pub fn Book.observe<E>(edit self, locate: fn(Ticket) -> Sighting fails E) {
   edit_parts(edit @orders, (name, edit part) => {
     if part.ticket is some(held) { note(name, edit part, locate(held), edit @news) }
   })
+
+  for spare in replace(edit @spares, []) {
+    if locate(spare.ticket) is :found(progress) {
+      @keep_as_spare(spare, progress)
+    } else {
+      @tell(spare, :lost)
+    }
+  }
+}
+
+fn Book.keep_as_spare(edit self, take leftover: Leftover, progress: Progress) {
+  leftover.ticket.progress = progress
+  @spares.push(leftover)
+}
+
+fn Book.tell(edit self, about: Leftover, outcome: Outcome) {
+  @news.push(Event { order: about.order, ticket: about.ticket, outcome })
+}
+
+// Tries to withdraw each dropped ticket. Only that attempt decides its fate, and never the progress
+// that was last seen, since a station may have claimed it since.
+pub fn Book.chase<E>(edit self, withdraw: fn(Ticket) -> Sighting fails E) {
+  claim @orders == old @orders
+
+  for leftover in replace(edit @dropped, []) {
+    match withdraw(leftover.ticket) {
+      :withdrawn => @tell(leftover, :caught)
+      :lost => @tell(leftover, :lost)
+      :found(progress) => {
+        @tell(leftover, :too_late)
+        @keep_as_spare(leftover, progress)
+      }
+    }
+  }
 }
 
 // Gives a new ticket to each part that has none, and returns those tickets.

@@ -18,11 +18,19 @@ data Chase {
 Chase is cli.Cli { kitchen as "-k --kitchen FOLDER", command as "COMMAND" }
 
 type Command =
-  | menu                                  // list the dishes and their modifications
-  | order(name: Name, dishes: Dishes)     // open an order, as in: order t4 steak-frites+rare salad
-  | serve(name: Name)                     // take a ready order to its guests, and close it
-  | show(name: Name?)                     // show one order, or the whole kitchen
+  | menu  // list the dishes and their modifications
+  | order(name: Name, dishes: Dishes)  // open an order, as in: order t4 steak-frites+rare salad
+  | amend(name: Name, dishes: Dishes, Amend)  // replace all of an order's dishes with these
+  | cancel(name: Name)  // call off an order
+  | serve(name: Name)  // take a ready order to its guests, and close it
+  | show(name: Name?)  // show one order, or the whole kitchen
   | station(name: Name, station.Options)  // cook at a station, one ticket at a time
+
+data Amend {
+  revision: Int?,  // refuse if the order is no longer at this revision
+}
+
+Amend is cli.Cli
 
 type Dishes = List<Text> where it.size > 0
 
@@ -31,6 +39,8 @@ fn run(kitchen: Path, command: Command) {
   answer = match command {
     :menu => report.dishes(offered)
     :order(name, dishes) => waiter.order(kitchen, offered, name, dishes)
+    :amend(name, dishes, options) => waiter.amend(kitchen, offered, name, dishes, options.revision)
+    :cancel(name) => waiter.cancel(kitchen, offered, name)
     :serve(name) => waiter.serve(kitchen, offered, name)
     :show(name) => waiter.show(kitchen, offered, name)
     :station(name, options) => {

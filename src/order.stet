@@ -68,6 +68,22 @@ pub fn Order.new(name: Name, requests: [Request]) -> Order {
   Order { name, revision: 1, dishes: requests.map(request => Dish.new(request)) }
 }
 
+// Replaces the dishes, keeps the best of the tickets that still fit, and returns the others.
+pub fn Order.amend(edit self, requests: [Request]) -> List<Ticket> {
+  claim @name == old @name and @asks_for(requests)
+
+  var unused = @tickets().sorted_by(held => held.rank())
+  @dishes = requests.map(request => Dish.new(request))
+  for edit dish in @dishes {
+    for edit part in dish.parts {
+      if unused.find_where(held => part.accepts(held)) is some(at) { part.fill(unused.remove(at)) }
+    }
+  }
+
+  @revision += 1
+  unused
+}
+
 pub fn Order.asks_for(self, requests: [Request]) -> Bool {
   @dishes.size == requests.size and every i in 0..requests.size { @dishes[i].is_for(requests[i]) }
 }

@@ -86,6 +86,19 @@ pub fn Rail.locate(self, number: Int) -> Sighting {
   if @entered(number, :withdrawn) is not none { :withdrawn } else { :lost }
 }
 
+// Races the station for a ticket. If the station has won, this says how far it has got.
+pub fn Rail.withdraw(self, number: Int) -> Sighting {
+  // The ticket is caught or it's started, and a winning rename is never reported as too late.
+  claim if succeeds { result is not :found(:waiting) }
+  claim if succeeds and (Rail.move returned true) { result is :withdrawn }
+
+  loop {
+    if @move(number, :waiting, :withdrawn) { return :withdrawn }
+    sighting = @locate(number)
+    if sighting is not :found(:waiting) { return sighting }
+  }
+}
+
 fn Rail.entered(self, number: Int, stage: Stage) -> Moment? {
   (try file_details.metadata(@file(number, stage), follow: false)).changed.moment()
 }

@@ -24,8 +24,19 @@ fn event_row(event: Event) -> List<Text> {
   match event.outcome {
     :ordered => ["ordered", title, "for {event.order}"]
     :caught => ["caught", title, "withdrawn from {event.order} before cooking"]
+    :too_late => [
+      "too late",
+      title,
+      "of {event.order}, since {event.ticket.recipe.station} had started it",
+    ]
     :lost => ["lost", title, "of {event.order}, since its file is gone"]
   }
+}
+
+// Lists the food that a change was too late to stop.
+pub fn waste(news: [Event]) -> Text {
+  wasted = news.filter(event => event.outcome is :too_late).map(event => event.ticket.title())
+  if wasted.is_empty() { "wasted: nothing\n" } else { "wasted: {wasted.join(", ")}\n" }
 }
 
 pub fn order_status(shown: Order) -> Text {
@@ -61,6 +72,11 @@ fn whereabouts(held: Ticket) -> Text {
 }
 
 pub fn board(state: Book) -> Text {
-  if state.orders.is_empty() { return "no open orders\n" }
-  state.orders.map(shown => order_status(shown)).join("")
+  var text = state.orders.map(shown => order_status(shown)).join("")
+  if state.orders.is_empty() { text.add("no open orders\n") }
+  for spare in state.spares {
+    text.add("spare: {spare.ticket.title()} from {spare.order}, {whereabouts(spare.ticket)}\n")
+  }
+
+  text
 }

@@ -23,3 +23,8 @@ pub fn refusal(arguments: Str) -> Text {
 
 // Has one cook finish all that a station has, and returns what it printed.
 pub fn cook_all(station: Str) -> Text { chase("station {station} --timer --until-idle") }
+
+// Has a cook claim a station's next ticket, and walk away from it.
+pub fn start_one(station: Str) {
+  expect run_command("station {station} --until-idle", input: "\n").stdout.contains("started #")
+}

@@ -48,6 +48,7 @@ pub fn Turn.accept(edit self) {
 }
 
 fn Turn.settle(edit self) {
+  @book.chase(held => Rail.of(@kitchen, held.recipe.station).withdraw(held.number))
   rail.write_drafts(@kitchen, @book.order_remainder())
 
   // No power cut may undo a rename that the book or the waiter relies on, even if a station made

@@ -12,6 +12,15 @@ pub Ticket is Json { skip progress }
 
 pub fn Ticket.is_started(self) -> Bool { @progress is not :waiting }
 
+// Sorts the food that's furthest along first.
+pub fn Ticket.rank(self) -> (Int, Int) {
+  match @progress {
+    :done(_) => (0, @number)
+    :cooking(_) => (1, @number)
+    :waiting => (2, @number)
+  }
+}
+
 pub fn Ticket.title(self) -> Text { "#{@number} {@recipe.food.title()}" }
 
 // What a look at a ticket's file finds. It's lost if someone has removed the file.

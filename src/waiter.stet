@@ -24,6 +24,24 @@ pub fn order(kitchen: Path, offered: Menu, name: Name, dishes: [Text]) -> Text {
   if is_new { status } else { unchanged + status }
 }
 
+pub fn amend(kitchen: Path, offered: Menu, name: Name, dishes: [Text], seen: Int?) -> Text {
+  requests = dishes.map(dish => offered.split(dish))
+  var turn = begin(kitchen, offered)
+  is_changed = turn.book.amend(name, requests, seen)
+  turn.accept()
+  news = turn.book.take_news()
+  status = report.order_status(turn.book.order(name))
+  if is_changed { report.events(news) + status + report.waste(news) } else { unchanged + status }
+}
+
+pub fn cancel(kitchen: Path, offered: Menu, name: Name) -> Text {
+  var turn = begin(kitchen, offered)
+  turn.book.cancel(name)
+  turn.accept()
+  news = turn.book.take_news()
+  "{report.events(news)}{name}: canceled\n{report.waste(news)}"
+}
+
 pub fn serve(kitchen: Path, offered: Menu, name: Name) -> Text {
   var turn = begin(kitchen, offered)
   served = turn.book.serve(name)

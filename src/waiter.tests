@@ -1,0 +1,74 @@
+// Amendments, as a waiter sees them.
+import server/scenarios { run_command }
+import ./scenes { chase, cook_all, in_kitchen, refusal, start_one }
+
+with scenarios
+
+test "an amendment catches what's waiting, keeps what still fits and orders the rest" {
+  in_kitchen(() => {
+    _ = chase("order t4 steak-frites+rare salad")
+    start_one("grill")
+    expect chase("amend t4 steak-frites+medium") == """
+      too late  #1 steak+rare    of t4, since grill had started it
+      caught    #3 salad         withdrawn from t4 before cooking
+      ordered   #4 steak+medium  for t4
+      t4, revision 2: not ready
+        steak-frites+medium  not ready
+          #4 steak+medium    waiting at grill
+          #2 fries           waiting at fryer
+      wasted: #1 steak+rare
+      """
+    expect cook_all("larder") == ""
+    expect chase("show").ends_with("spare: #1 steak+rare from t4, cooking at grill")
+  })
+}
+
+test "a ready dish stops being ready when it's amended, until its new food is done" {
+  in_kitchen(() => {
+    _ = chase("order t4 salad")
+    _ = cook_all("larder")
+    _ = chase("amend t4 salad+no-nuts")
+    expect refusal("serve t4") == "chase: order t4 isn't ready"
+    expect cook_all("larder") == "started #2 salad+no-nuts\ndone #2 salad+no-nuts"
+    expect chase("serve t4").contains("#2 salad+no-nuts  done")
+  })
+}
+
+test "of two portions, the order keeps the one that's further along" {
+  in_kitchen(() => {
+    _ = chase("order t4 fries fries")
+    start_one("fryer")
+    answer = chase("amend t4 fries")
+    expect answer.starts_with("caught  #2 fries") and answer.ends_with("wasted: nothing")
+  })
+}
+
+test "canceling chases every ticket" {
+  in_kitchen(() => {
+    _ = chase("order t4 steak-frites")
+    _ = cook_all("fryer")
+    expect chase("cancel t4") == """
+      caught    #1 steak  withdrawn from t4 before cooking
+      too late  #2 fries  of t4, since fryer had started it
+      t4: canceled
+      wasted: #2 fries
+      """
+    expect chase("show") == "no open orders\nspare: #2 fries from t4, done at fryer"
+    expect refusal("cancel t4") == "chase: there's no open order t4"
+    expect refusal("amend t4 fries") == "chase: there's no open order t4"
+  })
+}
+
+test "an amendment can be repeated, and needn't overwrite one that its waiter hasn't seen" {
+  in_kitchen(() => {
+    _ = chase("order t4 fries")
+    _ = chase("amend t4 salad --revision 1")
+    expect chase("amend t4 salad --revision 1").starts_with("nothing has changed")
+    expect refusal("amend t4 burger --revision 1")
+      == "chase: order t4 is at revision 2, so look at it again"
+    expect refusal("amend t4 salad+cheese")
+      == "chase: no part of salad takes the modification cheese"
+    expect run_command("amend t4").exit_code == 2
+    expect chase("show").starts_with("t4, revision 2")
+  })
+}
