@@ -23,7 +23,7 @@ pub data Leftover { order: Name, ticket: Ticket }
 
 // Something that happened to one of an order's tickets.
 pub data Event { order: Name, ticket: Ticket, outcome: Outcome }
-pub type Outcome = ordered | caught | too_late | lost
+pub type Outcome = ordered | caught | too_late | reused(from: Name) | lost
 
 pub type Refusal =
   | not_open(Name)
@@ -177,6 +177,22 @@ pub fn Book.chase<E>(edit self, withdraw: fn(Ticket) -> Sighting fails E) {
       }
     }
   }
+}
+
+// Gives each spare to the oldest order that wants exactly that food and hasn't had its own started.
+// An order's own ticket has to be caught first, or the portion would be cooked twice.
+pub fn Book.reuse<E>(edit self, withdraw: fn(Ticket) -> Sighting fails E) {
+  @spares.sort_by(spare => spare.ticket.rank())
+  edit_parts(edit @orders, (name, edit part) => {
+    if part.ticket is some(held) and held.is_started() { return }
+    at = @spares.find_where(spare => part.accepts(spare.ticket)) else return
+    if part.ticket is some(held) { note(name, edit part, withdraw(held), edit @news) }
+    if part.ticket is not none { return }
+
+    spare = @spares.remove(at)
+    @news.push(Event { order: name, ticket: spare.ticket, outcome: :reused(spare.order) })
+    part.fill(spare.ticket)
+  })
 }
 
 // Gives a new ticket to each part that has none, and returns those tickets.

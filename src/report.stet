@@ -29,14 +29,23 @@ fn event_row(event: Event) -> List<Text> {
       title,
       "of {event.order}, since {event.ticket.recipe.station} had started it",
     ]
+    :reused(from) => ["reused", title, "from {from}, for {event.order}"]
     :lost => ["lost", title, "of {event.order}, since its file is gone"]
   }
 }
 
-// Lists the food that a change was too late to stop.
+// Lists the food that a change was too late to stop, and that no order has taken.
 pub fn waste(news: [Event]) -> Text {
-  wasted = news.filter(event => event.outcome is :too_late).map(event => event.ticket.title())
-  if wasted.is_empty() { "wasted: nothing\n" } else { "wasted: {wasted.join(", ")}\n" }
+  reused =
+    Set.of(news.filter(event => event.outcome is :reused(_)).map(event => event.ticket.number))
+  var text = ""
+  for event in news {
+    if event.outcome is :too_late and not reused.has(event.ticket.number) {
+      text.add("wasted: {event.ticket.title()}, unless an order wants it in time\n")
+    }
+  }
+
+  if text.is_empty() { "wasted: nothing\n" } else { text }
 }
 
 pub fn order_status(shown: Order) -> Text {

@@ -6,9 +6,10 @@
 import error
 import io
 import json
-import ./book { Book, Event }
+import ./book { Book }
 import ./menu { Menu }
 import ./rail { Rail }
+import ./ticket { Sighting, Ticket }
 
 pub unique type Turn {
   kitchen: Path,
@@ -47,8 +48,13 @@ pub fn Turn.accept(edit self) {
   @settle()
 }
 
+fn withdraw(kitchen: Path, held: Ticket) -> Sighting {
+  Rail.of(kitchen, held.recipe.station).withdraw(held.number)
+}
+
 fn Turn.settle(edit self) {
-  @book.chase(held => Rail.of(@kitchen, held.recipe.station).withdraw(held.number))
+  @book.chase(held => withdraw(@kitchen, held))
+  @book.reuse(held => withdraw(@kitchen, held))
   rail.write_drafts(@kitchen, @book.order_remainder())
 
   // No power cut may undo a rename that the book or the waiter relies on, even if a station made

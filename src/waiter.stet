@@ -20,8 +20,9 @@ pub fn order(kitchen: Path, offered: Menu, name: Name, dishes: [Text]) -> Text {
   var turn = begin(kitchen, offered)
   is_new = turn.book.open(name, requests)
   turn.accept()
+  news = turn.book.take_news().filter(event => event.outcome is not :ordered)
   status = report.order_status(turn.book.order(name))
-  if is_new { status } else { unchanged + status }
+  if is_new { report.events(news) + status } else { unchanged + status }
 }
 
 pub fn amend(kitchen: Path, offered: Menu, name: Name, dishes: [Text], seen: Int?) -> Text {

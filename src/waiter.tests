@@ -16,7 +16,7 @@ test "an amendment catches what's waiting, keeps what still fits and orders the 
         steak-frites+medium  not ready
           #4 steak+medium    waiting at grill
           #2 fries           waiting at fryer
-      wasted: #1 steak+rare
+      wasted: #1 steak+rare, unless an order wants it in time
       """
     expect cook_all("larder") == ""
     expect chase("show").ends_with("spare: #1 steak+rare from t4, cooking at grill")
@@ -51,7 +51,7 @@ test "canceling chases every ticket" {
       caught    #1 steak  withdrawn from t4 before cooking
       too late  #2 fries  of t4, since fryer had started it
       t4: canceled
-      wasted: #2 fries
+      wasted: #2 fries, unless an order wants it in time
       """
     expect chase("show") == "no open orders\nspare: #2 fries from t4, done at fryer"
     expect refusal("cancel t4") == "chase: there's no open order t4"
@@ -70,5 +70,51 @@ test "an amendment can be repeated, and needn't overwrite one that its waiter ha
       == "chase: no part of salad takes the modification cheese"
     expect run_command("amend t4").exit_code == 2
     expect chase("show").starts_with("t4, revision 2")
+  })
+}
+
+test "finished food goes to the oldest order that wants exactly the same" {
+  in_kitchen(() => {
+    _ = chase("order t1 steak-frites+rare+no-salt")
+    _ = cook_all("grill")
+    _ = chase("order t2 steak-frites+rare")
+    _ = chase("order t3 steak-salad+no-salt+rare+no-nuts")
+    _ = chase("order t4 steak-frites+rare+no-salt")
+    expect chase("amend t1 fries+no-salt") == """
+      too late  #1 steak+no-salt+rare  of t1, since grill had started it
+      caught    #5 steak+no-salt+rare  withdrawn from t3 before cooking
+      reused    #1 steak+no-salt+rare  from t1, for t3
+      t1, revision 2: not ready
+        fries+no-salt       not ready
+          #2 fries+no-salt  waiting at fryer
+      wasted: nothing
+      """
+    expect cook_all("grill").lines().filter(line => line.starts_with("done"))
+      == ["done #3 steak+rare", "done #7 steak+no-salt+rare"]
+  })
+}
+
+test "a spare waits for an exact match, and is given out once" {
+  in_kitchen(() => {
+    _ = chase("order t1 fries+no-salt")
+    _ = cook_all("fryer")
+    _ = chase("cancel t1")
+    expect chase("order t2 fries").starts_with("t2, revision 1: not ready")
+    expect chase("order t3 fries+no-salt")
+      .starts_with("reused  #1 fries+no-salt  from t1, for t3\nt3, revision 1: ready")
+    expect chase("order t4 fries+no-salt").contains("#3 fries+no-salt  waiting")
+  })
+}
+
+test "a guest who changes her mind back gets the steak that's on the grill" {
+  in_kitchen(() => {
+    _ = chase("order t4 steak-frites+rare")
+    start_one("grill")
+    _ = chase("amend t4 steak-frites+medium")
+    expect chase("amend t4 steak-frites+rare").starts_with("""
+      caught  #3 steak+medium  withdrawn from t4 before cooking
+      reused  #1 steak+rare    from t4, for t4
+      """)
+    expect not chase("show").contains("spare")
   })
 }
