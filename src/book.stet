@@ -7,9 +7,10 @@ import ./ticket { Progress, Sighting, Ticket }
 
 pub type Book {
   pub readonly next_ticket: Int = 1,
-  pub readonly orders: List<Order> = [],     // oldest first
-  dropped: List<Leftover> = [],              // no longer wanted, and not yet chased
-  pub readonly spares: List<Leftover> = [],  // no longer wanted, but started
+  pub readonly orders: List<Order> = [],       // oldest first
+  dropped: List<Leftover> = [],                // no longer wanted, and not yet chased
+  pub readonly spares: List<Leftover> = [],    // no longer wanted, but started
+  pub readonly waste: Map<Text, Int> = Map(),  // how many portions of each food were thrown away
   news: List<Event> = [],
 }
 
@@ -23,7 +24,7 @@ pub data Leftover { order: Name, ticket: Ticket }
 
 // Something that happened to one of an order's tickets.
 pub data Event { order: Name, ticket: Ticket, outcome: Outcome }
-pub type Outcome = ordered | caught | too_late | reused(from: Name) | lost
+pub type Outcome = ordered | caught | too_late | reused(from: Name) | binned | lost
 
 pub type Refusal =
   | not_open(Name)
@@ -148,7 +149,7 @@ pub fn Book.observe<E>(edit self, locate: fn(Ticket) -> Sighting fails E) {
     if locate(spare.ticket) is :found(progress) {
       @keep_as_spare(spare, progress)
     } else {
-      @tell(spare, :lost)
+      @write_off(spare, :lost)
     }
   }
 }
@@ -177,6 +178,25 @@ pub fn Book.chase<E>(edit self, withdraw: fn(Ticket) -> Sighting fails E) {
       }
     }
   }
+}
+
+pub fn Book.bin_stale_spares(edit self, now: Moment, life: Duration) {
+  claim every spare in @spares {
+    if spare.ticket.progress is :done(since) { now - since < life }
+  }
+
+  for spare in replace(edit @spares, []) {
+    if spare.ticket.progress is :done(since) and now - since >= life {
+      @write_off(spare, :binned)
+    } else {
+      @spares.push(spare)
+    }
+  }
+}
+
+fn Book.write_off(edit self, spare: Leftover, outcome: Outcome) {
+  @waste.increment(spare.ticket.recipe.food.title())
+  @tell(spare, outcome)
 }
 
 // Gives each spare to the oldest order that wants exactly that food and hasn't had its own started.

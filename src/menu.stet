@@ -44,6 +44,9 @@ pub fn parse(text: [u8]) -> Menu {
   menu
 }
 
+// How long after it's finished a spare may still be reused.
+pub fn Menu.spare_life(self) -> Duration { Duration.from_seconds(@spare_seconds) }
+
 fn Menu.component(self, name: Str) -> read Component {
   @components.get(name) else panic("parse checks that a dish's components exist")
 }

@@ -1,6 +1,6 @@
 // What a waiter sees.
 import unicode
-import ./book { Book, Event }
+import ./book { Book, Event, Outcome }
 import ./menu { Menu }
 import ./order { Order }
 import ./ticket { Ticket }
@@ -30,18 +30,20 @@ fn event_row(event: Event) -> List<Text> {
       "of {event.order}, since {event.ticket.recipe.station} had started it",
     ]
     :reused(from) => ["reused", title, "from {from}, for {event.order}"]
+    :binned => ["binned", title, "from {event.order}, since it's too old to reuse"]
     :lost => ["lost", title, "of {event.order}, since its file is gone"]
   }
 }
 
 // Lists the food that a change was too late to stop, and that no order has taken.
 pub fn waste(news: [Event]) -> Text {
-  reused =
-    Set.of(news.filter(event => event.outcome is :reused(_)).map(event => event.ticket.number))
-  var text = ""
-  for event in news {
-    if event.outcome is :too_late and not reused.has(event.ticket.number) {
-      text.add("wasted: {event.ticket.title()}, unless an order wants it in time\n")
+  var last_outcome = Map<Int, Outcome>(), text = ""
+  for event in news { last_outcome[event.ticket.number] = event.outcome }
+  for event in news.filter(each_event => each_event.outcome is :too_late) {
+    match last_outcome.get(event.ticket.number) {
+      some(:reused(_)) => {}
+      some(:binned) => text.add("wasted: {event.ticket.title()}\n")
+      else => text.add("wasted: {event.ticket.title()}, unless an order wants it in time\n")
     }
   }
 
@@ -87,5 +89,6 @@ pub fn board(state: Book) -> Text {
     text.add("spare: {spare.ticket.title()} from {spare.order}, {whereabouts(spare.ticket)}\n")
   }
 
+  for title, portions in state.waste { text.add("thrown away: {portions} x {title}\n") }
   text
 }

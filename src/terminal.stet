@@ -14,6 +14,8 @@ import ./ticket { Sighting, Ticket }
 pub unique type Turn {
   kitchen: Path,
   lock: io.Lock,
+  pub readonly now: Moment,
+  spare_life: Duration,
   pub book: Book,
   saved: List<u8>,  // the book as it is on the disk
 }
@@ -35,7 +37,15 @@ pub fn Turn.begin(kitchen: Path, offered: Menu) -> Turn {
   // Whoever saved the book may have died before that was durable.
   io.sync(kitchen)
 
-  var turn = Turn { kitchen, lock, book: loaded, saved }
+  var turn = Turn {
+    kitchen,
+    lock,
+    now: Clock.now(),
+    spare_life: offered.spare_life(),
+    book: loaded,
+    saved,
+  }
+
   turn.tidy_rails()
   turn.book.observe(held => Rail.of(kitchen, held.recipe.station).locate(held.number))
   turn.settle()
@@ -54,6 +64,7 @@ fn withdraw(kitchen: Path, held: Ticket) -> Sighting {
 
 fn Turn.settle(edit self) {
   @book.chase(held => withdraw(@kitchen, held))
+  @book.bin_stale_spares(@now, @spare_life)
   @book.reuse(held => withdraw(@kitchen, held))
   rail.write_drafts(@kitchen, @book.order_remainder())
 

@@ -1,5 +1,5 @@
 // Amendments, as a waiter sees them.
-import server/scenarios { run_command }
+import server/scenarios { move_clock, run_command }
 import ./scenes { chase, cook_all, in_kitchen, refusal, start_one }
 
 with scenarios
@@ -116,5 +116,32 @@ test "a guest who changes her mind back gets the steak that's on the grill" {
       reused  #1 steak+rare    from t4, for t4
       """)
     expect not chase("show").contains("spare")
+  })
+}
+
+test "a spare that's too old is binned and counted, and never reused" {
+  in_kitchen(() => {
+    _ = chase("order t1 fries")
+    _ = cook_all("fryer")
+    _ = chase("cancel t1")
+    move_clock(595s)
+    expect chase("show").contains("spare: #1 fries")
+
+    move_clock(5s)
+    result = run_command("order t2 fries")
+    expect result.stderr == "meanwhile: binned  #1 fries  from t1, since it's too old to reuse\n"
+    expect result.stdout.contains("#2 fries  waiting")
+    expect chase("show").ends_with("\nthrown away: 1 x fries")
+  })
+}
+
+test "food that's already too old when it's dropped is wasted at once" {
+  in_kitchen(() => {
+    _ = chase("order t1 fries")
+    _ = cook_all("fryer")
+    _ = chase("order t2 fries")
+    move_clock(1h)
+    expect chase("cancel t1").ends_with("t1: canceled\nwasted: #1 fries")
+    expect chase("show t2").contains("#2 fries  waiting")
   })
 }
