@@ -26,7 +26,7 @@ test "an order puts a ticket for each component on its station's rail" {
   in_kitchen(() => {
     expect chase("show") == "no open orders"
     expect chase("order t4 steak-frites+rare salad") == """
-      t4, revision 1: not ready
+      t4, revision 1: due in 8 min
         steak-frites+rare  not ready
           #1 steak+rare    waiting at grill
           #2 fries         waiting at fryer

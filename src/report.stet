@@ -1,6 +1,7 @@
 // What a waiter sees.
 import unicode
 import ./book { Book, Event, Outcome }
+import ./forecast { Forecast }
 import ./menu { Menu }
 import ./order { Order }
 import ./ticket { Ticket }
@@ -50,8 +51,19 @@ pub fn waste(news: [Event]) -> Text {
   if text.is_empty() { "wasted: nothing\n" } else { text }
 }
 
-pub fn order_status(shown: Order) -> Text {
-  state = if shown.is_ready() { "ready" } else { "not ready" }
+pub fn delay(minutes_before: Int, minutes_after: Int) -> Text {
+  change = minutes_after - minutes_before
+  if change == 0 { return "delay: none\n" }
+  if change > 0 { "delay: {change} min more\n" } else { "delay: {-change} min less\n" }
+}
+
+pub fn order_status(shown: Order, expected: Forecast) -> Text {
+  state = match expected.minutes(shown) {
+    _ if shown.is_ready() => "ready"
+    0 => "due now"
+    minutes => "due in {minutes} min"
+  }
+
   "{shown.name}, revision {shown.revision}: {state}\n{plates(shown)}"
 }
 
@@ -82,8 +94,8 @@ fn whereabouts(held: Ticket) -> Text {
   "{stage} at {held.recipe.station}"
 }
 
-pub fn board(state: Book) -> Text {
-  var text = state.orders.map(shown => order_status(shown)).join("")
+pub fn board(state: Book, expected: Forecast) -> Text {
+  var text = state.orders.map(shown => order_status(shown, expected)).join("")
   if state.orders.is_empty() { text.add("no open orders\n") }
   for spare in state.spares {
     text.add("spare: {spare.ticket.title()} from {spare.order}, {whereabouts(spare.ticket)}\n")

@@ -105,8 +105,7 @@ fn announce(at: Rail, taken: Ticket) {
 }
 
 fn wait_for_timer(taken: Ticket) {
-  spent = if taken.progress is :cooking(since) { max(Clock.now() - since, 0s) } else { 0s }
-  if tasks.sleep(max(taken.recipe.cooking_time() - spent, 0s)) is not :woke {
+  if tasks.sleep(taken.time_left(Clock.now())) is not :woke {
     fail error.other("the timer was interrupted")
   }
 }

@@ -12,6 +12,16 @@ pub Ticket is Json { skip progress }
 
 pub fn Ticket.is_started(self) -> Bool { @progress is not :waiting }
 
+// How much more cooking it needs, going by the menu.
+pub fn Ticket.time_left(self, now: Moment) -> Duration {
+  whole = @recipe.cooking_time()
+  match @progress {
+    :waiting => whole
+    :cooking(since) => max(whole - max(now - since, 0s), 0s)  // The clock may have been set back.
+    :done(_) => 0s
+  }
+}
+
 // Sorts the food that's furthest along first.
 pub fn Ticket.rank(self) -> (Int, Int) {
   match @progress {

@@ -1,6 +1,7 @@
 // The waiters' commands. Each returns what to print, so that a slow reader can't hold up the lock.
 import io
 import ./food { Name }
+import ./forecast { Forecast }
 import ./menu { Menu }
 import ./report
 import ./terminal { Turn }
@@ -13,6 +14,10 @@ fn begin(kitchen: Path, offered: Menu) -> Turn {
   turn
 }
 
+fn forecast(turn: Turn, offered: Menu) -> Forecast {
+  Forecast.new(turn.book.tickets(), offered.stations, turn.now)
+}
+
 const unchanged = "nothing has changed, since the order has these dishes already\n"
 
 pub fn order(kitchen: Path, offered: Menu, name: Name, dishes: [Text]) -> Text {
@@ -21,18 +26,24 @@ pub fn order(kitchen: Path, offered: Menu, name: Name, dishes: [Text]) -> Text {
   is_new = turn.book.open(name, requests)
   turn.accept()
   news = turn.book.take_news().filter(event => event.outcome is not :ordered)
-  status = report.order_status(turn.book.order(name))
+  status = report.order_status(turn.book.order(name), forecast(turn, offered))
   if is_new { report.events(news) + status } else { unchanged + status }
 }
 
 pub fn amend(kitchen: Path, offered: Menu, name: Name, dishes: [Text], seen: Int?) -> Text {
   requests = dishes.map(dish => offered.split(dish))
   var turn = begin(kitchen, offered)
+  minutes_before = forecast(turn, offered).minutes(turn.book.order(name))
   is_changed = turn.book.amend(name, requests, seen)
   turn.accept()
+
   news = turn.book.take_news()
-  status = report.order_status(turn.book.order(name))
-  if is_changed { report.events(news) + status + report.waste(news) } else { unchanged + status }
+  amended = turn.book.order(name)
+  expected = forecast(turn, offered)
+  status = report.order_status(amended, expected)
+  if not is_changed { return unchanged + status }
+  delay = report.delay(minutes_before, expected.minutes(amended))
+  report.events(news) + status + delay + report.waste(news)
 }
 
 pub fn cancel(kitchen: Path, offered: Menu, name: Name) -> Text {
@@ -53,8 +64,8 @@ pub fn serve(kitchen: Path, offered: Menu, name: Name) -> Text {
 pub fn show(kitchen: Path, offered: Menu, name: Name?) -> Text {
   turn = begin(kitchen, offered)
   if name is some(one) {
-    report.order_status(turn.book.order(one))
+    report.order_status(turn.book.order(one), forecast(turn, offered))
   } else {
-    report.board(turn.book)
+    report.board(turn.book, forecast(turn, offered))
   }
 }

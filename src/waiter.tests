@@ -12,10 +12,11 @@ test "an amendment catches what's waiting, keeps what still fits and orders the 
       too late  #1 steak+rare    of t4, since grill had started it
       caught    #3 salad         withdrawn from t4 before cooking
       ordered   #4 steak+medium  for t4
-      t4, revision 2: not ready
+      t4, revision 2: due in 16 min
         steak-frites+medium  not ready
           #4 steak+medium    waiting at grill
           #2 fries           waiting at fryer
+      delay: 8 min more
       wasted: #1 steak+rare, unless an order wants it in time
       """
     expect cook_all("larder") == ""
@@ -39,7 +40,8 @@ test "of two portions, the order keeps the one that's further along" {
     _ = chase("order t4 fries fries")
     start_one("fryer")
     answer = chase("amend t4 fries")
-    expect answer.starts_with("caught  #2 fries") and answer.ends_with("wasted: nothing")
+    expect answer.starts_with("caught  #2 fries")
+      and answer.ends_with("delay: 3 min less\nwasted: nothing")
   })
 }
 
@@ -84,9 +86,10 @@ test "finished food goes to the oldest order that wants exactly the same" {
       too late  #1 steak+no-salt+rare  of t1, since grill had started it
       caught    #5 steak+no-salt+rare  withdrawn from t3 before cooking
       reused    #1 steak+no-salt+rare  from t1, for t3
-      t1, revision 2: not ready
+      t1, revision 2: due in 3 min
         fries+no-salt       not ready
           #2 fries+no-salt  waiting at fryer
+      delay: none
       wasted: nothing
       """
     expect cook_all("grill").lines().filter(line => line.starts_with("done"))
@@ -99,7 +102,7 @@ test "a spare waits for an exact match, and is given out once" {
     _ = chase("order t1 fries+no-salt")
     _ = cook_all("fryer")
     _ = chase("cancel t1")
-    expect chase("order t2 fries").starts_with("t2, revision 1: not ready")
+    expect chase("order t2 fries").starts_with("t2, revision 1: due in 3 min")
     expect chase("order t3 fries+no-salt")
       .starts_with("reused  #1 fries+no-salt  from t1, for t3\nt3, revision 1: ready")
     expect chase("order t4 fries+no-salt").contains("#3 fries+no-salt  waiting")
