@@ -83,8 +83,7 @@ fn Turn.save(edit self) {
 }
 
 // Shows the stations the drafts that are in the saved book, and removes the files that it no longer
-// needs. A ticket has one file from first to last, so no crash can get it issued twice. If a power
-// cut undoes any of this, the next turn does it again.
+// needs. A ticket has one file from first to last, so no crash can get it issued twice.
 fn Turn.tidy_rails(self) {
   booked = Set.of(@book.tickets().map(held => (copy held.recipe.station[..], held.number)))
   for each_rail in rail.all(@kitchen) {
@@ -98,5 +97,8 @@ fn Turn.tidy_rails(self) {
         io.remove(each_rail.file(entry.number, entry.stage), durable: false)
       }
     }
+
+    // Otherwise a power cut could hide a new ticket from its station until the next turn.
+    each_rail.sync()
   }
 }

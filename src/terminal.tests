@@ -1,0 +1,132 @@
+// Terminals and stations that run at the same time, and that die at any point.
+import sim
+import tasks
+import server/scenarios {
+  CommandResult, check_all_or_nothing, check_concurrent, power_loss, run_command,
+}
+import ./scenes { chase, cook_all, in_kitchen }
+
+with scenarios
+
+// Whether a line of the output begins with this word and is about this ticket.
+fn says(output: Str, word: Str, number: Int) -> Bool {
+  output.lines()
+    .any(line => line.trim_prefix("meanwhile: ").starts_with(word) and line.contains(" #{number} "))
+}
+
+const claim_fries = "station fryer --until-idle"
+
+// Pauses one command before a file operation, and runs the other during the pause. If the first has
+// fewer operations than that, the other runs after it.
+fn interrupt(operation: Int, last: Int, paused: Str, other: Str) -> (CommandResult, CommandResult) {
+  (first, second) = sim.pause_at_file_operation(
+    operation,
+    1m,
+    () => run_command(paused, input: "\n"),
+    _ => run_command(other, input: "\n"),
+  )
+
+  if operation == last { expect second is none }  // So no operation was left out.
+  (first, second else run_command(other, input: "\n"))
+}
+
+fn check_one_winner(waiter: CommandResult, cook: CommandResult) {
+  expect waiter.exit_code == 0 and cook.exit_code == 0
+  was_started = says(cook.stdout, "started", 1)
+  expect says(waiter.stdout, "caught", 1) == not was_started
+  expect says(waiter.stdout, "too late", 1) == was_started
+  expect says(waiter.stdout, "wasted", 1) == was_started
+}
+
+test "wherever a claim cuts into an amendment, just one of them gets the ticket" {
+  in_kitchen(() => {
+    _ = chase("order t4 fries")
+    (waiter, cook) = interrupt(each(1..=150), 150, "amend t4 salad", claim_fries)
+    check_one_winner(waiter, cook)
+  })
+}
+
+test "wherever an amendment cuts into a claim, just one of them gets the ticket" {
+  in_kitchen(() => {
+    _ = chase("order t4 fries")
+    (cook, waiter) = interrupt(each(1..=40), 40, claim_fries, "amend t4 salad")
+    check_one_winner(waiter, cook)
+  })
+}
+
+// The fries of t1 are done, and those of t2 are waiting.
+fn with_fries_to_reuse(scene: fn()) {
+  in_kitchen(() => {
+    _ = chase("order t1 fries")
+    _ = cook_all("fryer")
+    _ = chase("order t2 fries salad")
+    scene()
+  })
+}
+
+test "a spare only replaces a ticket that was caught" {
+  with_fries_to_reuse(() => {
+    (waiter, cook) = interrupt(each(1..=150), 150, "cancel t1", claim_fries)
+    was_started = says(cook.stdout, "started", 2)
+    expect says(waiter.stdout, "reused", 1) == not was_started
+    expect says(waiter.stdout, "wasted", 1) == was_started
+    expect chase("show t2")
+      .contains(if was_started { "#2 fries  cooking" } else { "#1 fries  done" })
+  })
+}
+
+table Change         | arguments: Str {
+  amend_first        | "amend t1 salad+no-nuts"
+  amend_if_unchanged | "amend t1 salad --revision 1"
+  amend_second       | "amend t2 fries+no-salt"
+  cancel             | "cancel t1"
+  serve              | "serve t1"
+  order              | "order t3 fries"
+}
+
+test "two terminals at once act as if one went first" (first: Change, second: Change) {
+  set_time_limit(120s)
+  with_fries_to_reuse(() => check_concurrent(first.arguments, second.arguments, reads: ["show"]))
+}
+
+test "whatever fails, an amendment happens whole or not at all" {
+  with_fries_to_reuse(() => check_all_or_nothing("amend t1 salad+no-nuts", reads: ["show"]))
+}
+
+test "whatever fails, canceling or serving happens whole or not at all" {
+  with_fries_to_reuse(() => check_all_or_nothing(each("cancel t2", "serve t1"), reads: ["show"]))
+}
+
+test "whatever fails in a race, nothing is both caught and cooked, and the guest gets her food" {
+  in_kitchen(() => {
+    _ = chase("order t4 fries")
+    amend = "amend t4 fries+no-salt"
+    commands: [Str] = [amend, "station fryer --timer --until-idle"]
+    results = simulate(() => tasks.map_index(2, at => run_command(commands[at])))
+    power_loss()
+
+    // The waiter tries again, and a cook comes back.
+    retry = run_command(amend)
+    expect retry.exit_code == 0
+    output =
+      (results + [retry]).map(result => result.stdout + result.stderr).join("") + cook_all("fryer")
+
+    was_cooked = says(output, "started", 1) or says(output, "took over", 1)
+    expect not (was_cooked and says(output, "caught", 1))
+    expect if says(output, "too late", 1) { was_cooked }
+    for number in 1..=2 { expect output.count("started #{number} ") <= 1 }
+    expect not output.contains("#3")
+
+    expect run_command("serve t4").stdout.contains("#2 fries+no-salt  done")
+    board = chase("show")
+    expect was_cooked == (board.contains("spare: #1") or board.contains("thrown away: 1 x fries"))
+  })
+}
+
+test "a power cut doesn't hide an accepted order from its station" {
+  in_kitchen(() => {
+    _ = chase("order t4 fries")
+    power_loss()
+    expect cook_all("fryer") == "started #1 fries\ndone #1 fries"
+  })
+}
