@@ -163,9 +163,22 @@ fn Book.tell(edit self, about: Leftover, outcome: Outcome) {
   @news.push(Event { order: about.order, ticket: about.ticket, outcome })
 }
 
+// Brings the kitchen in line with the orders, and returns the new tickets that it needs.
+pub fn Book.settle<E>(
+  edit self,
+  now: Moment,
+  spare_life: Duration,
+  withdraw: fn(Ticket) -> Sighting fails E,
+) -> List<Ticket> {
+  @chase(withdraw)
+  @bin_stale_spares(now, spare_life)
+  @reuse(withdraw)
+  @order_remainder()
+}
+
 // Tries to withdraw each dropped ticket. Only that attempt decides its fate, and never the progress
 // that was last seen, since a station may have claimed it since.
-pub fn Book.chase<E>(edit self, withdraw: fn(Ticket) -> Sighting fails E) {
+fn Book.chase<E>(edit self, withdraw: fn(Ticket) -> Sighting fails E) {
   claim @orders == old @orders
 
   for leftover in replace(edit @dropped, []) {
@@ -180,7 +193,7 @@ pub fn Book.chase<E>(edit self, withdraw: fn(Ticket) -> Sighting fails E) {
   }
 }
 
-pub fn Book.bin_stale_spares(edit self, now: Moment, life: Duration) {
+fn Book.bin_stale_spares(edit self, now: Moment, life: Duration) {
   claim every spare in @spares {
     if spare.ticket.progress is :done(since) { now - since < life }
   }
@@ -201,7 +214,7 @@ fn Book.write_off(edit self, spare: Leftover, outcome: Outcome) {
 
 // Gives each spare to the oldest order that wants exactly that food and hasn't had its own started.
 // An order's own ticket has to be caught first, or the portion would be cooked twice.
-pub fn Book.reuse<E>(edit self, withdraw: fn(Ticket) -> Sighting fails E) {
+fn Book.reuse<E>(edit self, withdraw: fn(Ticket) -> Sighting fails E) {
   @spares.sort_by(spare => spare.ticket.rank())
   edit_parts(edit @orders, (name, edit part) => {
     if part.ticket is some(held) and held.is_started() { return }
@@ -216,7 +229,7 @@ pub fn Book.reuse<E>(edit self, withdraw: fn(Ticket) -> Sighting fails E) {
 }
 
 // Gives a new ticket to each part that has none, and returns those tickets.
-pub fn Book.order_remainder(edit self) -> List<Ticket> {
+fn Book.order_remainder(edit self) -> List<Ticket> {
   var issued = List<Ticket>()
   edit_parts(edit @orders, (name, edit part) => {
     if part.ticket is not none { return }

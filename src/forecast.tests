@@ -9,7 +9,7 @@ const noon = Moment.from_seconds(1_800_000_000)
 fn minutes(orders: [Str], progress: [Progress] = []) -> List<Int> {
   var state = Book.new()
   for at, dishes in orders { _ = state.open("t{at}", requests(dishes)) }
-  _ = state.order_remainder()
+  _ = state.settle(noon, 10m, _ => :withdrawn)
   state.observe(held => :found(progress.get(held.number - 1) else :waiting))
   forecast = Forecast.new(state.tickets(), sample_menu().stations, noon)
   state.orders.map(each_order => forecast.minutes(each_order))

@@ -9,7 +9,6 @@ import json
 import ./book { Book }
 import ./menu { Menu }
 import ./rail { Rail }
-import ./ticket { Sighting, Ticket }
 
 pub unique type Turn {
   kitchen: Path,
@@ -58,15 +57,12 @@ pub fn Turn.accept(edit self) {
   @settle()
 }
 
-fn withdraw(kitchen: Path, held: Ticket) -> Sighting {
-  Rail.of(kitchen, held.recipe.station).withdraw(held.number)
-}
-
 fn Turn.settle(edit self) {
-  @book.chase(held => withdraw(@kitchen, held))
-  @book.bin_stale_spares(@now, @spare_life)
-  @book.reuse(held => withdraw(@kitchen, held))
-  rail.write_drafts(@kitchen, @book.order_remainder())
+  new_tickets = @book.settle(@now, @spare_life, held => {
+    Rail.of(@kitchen, held.recipe.station).withdraw(held.number)
+  })
+
+  rail.write_drafts(@kitchen, new_tickets)
 
   // No power cut may undo a rename that the book or the waiter relies on, even if a station made
   // it.

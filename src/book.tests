@@ -1,0 +1,179 @@
+// Runs whole services against a kitchen in memory, and checks the spec's rules after every step.
+import ./samples { requests }
+
+// What each choice needs is written out here, so that the rules don't depend on the menu's code.
+table Choice     | dishes: Str                 | foods: Str {
+  fries          | "fries"                     | "fries"
+  unsalted       | "fries+no-salt"             | "fries+no-salt"
+  two_fries      | "fries fries"               | "fries fries"
+  steak          | "steak-frites+rare"         | "steak+rare fries"
+  unsalted_steak | "steak-frites+rare+no-salt" | "steak+no-salt+rare fries+no-salt"
+  steak_and_side | "steak-salad+rare fries"    | "steak+rare salad fries"
+}
+
+type Guest = ann | bo | cy
+
+// With `is_outrun`, the stations claim every other ticket just as the terminal reaches for it.
+type Step =
+  | ask(Guest, Choice, is_outrun: Bool)
+  | cancel(Guest, is_outrun: Bool)
+  | serve(Guest)
+  | advance(ticket: u8)
+  | cook_everything
+  | pass_time
+
+type Fate = on_rail(Progress) | withdrawn | served | binned
+
+data Portion { food: Text, fate: Fate }
+
+type Service {
+  book: Book = Book.new(),
+  now: Moment = Moment.epoch(),
+  accepted: Map<Text, Choice> = Map(),
+  portions: Map<Int, Portion> = Map(),  // every ticket that was ever issued
+}
+
+const spare_life = 10m
+
+fn advance(edit portion: Portion, now: Moment) {
+  if portion.fate is :on_rail(:cooking(_)) { portion.fate = :on_rail(:done(now)) }
+  if portion.fate is :on_rail(:waiting) { portion.fate = :on_rail(:cooking(now)) }
+}
+
+fn Service.portion(self, number: Int) -> edit Portion {
+  @portions.get(number) else panic("the ticket was issued")
+}
+
+fn Service.locate(self, number: Int) -> Sighting {
+  :on_rail(progress) = @portion(number).fate else panic("the book holds a ticket that's gone")
+  :found(progress)
+}
+
+fn Service.withdraw(edit self, number: Int, is_outrun: Bool) -> Sighting {
+  if @locate(number) is not :found(:waiting) { return @locate(number) }
+  if is_outrun and number % 2 == 1 {
+    @portion(number).fate = :on_rail(:cooking(@now))
+    return @locate(number)
+  }
+
+  @portion(number).fate = :withdrawn
+  :withdrawn
+}
+
+// Goes through a save and a load, as the book does between two turns.
+fn Service.settle(edit self, is_outrun: Bool) {
+  var state = copy @book
+  for new in state.settle(copy @now, spare_life, held => @withdraw(held.number, is_outrun)) {
+    expect not @portions.has(new.number)
+    @portions[new.number] = Portion { food: new.recipe.food.title(), fate: :on_rail(:waiting) }
+  }
+
+  for event in state.take_news() {
+    edit portion = @portion(event.ticket.number)
+    expect (event.outcome is :caught) == (portion.fate is :withdrawn)
+    if event.outcome is :too_late | :reused(_) { expect portion.fate is not :on_rail(:waiting) }
+    if event.outcome is :binned { portion.fate = :binned }
+  }
+
+  state = json.decode<Book>(json.encode(state))
+  state.observe(held => @locate(held.number))
+  @book = state
+}
+
+fn Service.catch_up(edit self) {
+  var state = copy @book
+  state.observe(held => @locate(held.number))
+  @book = state
+  @settle(false)
+}
+
+fn Service.serve(edit self, name: Name) {
+  is_done = @book.order(name).tickets().all(held => @locate(held.number) is :found(:done(_)))
+  if not is_done {
+    expect @book.serve(name) fails :not_ready(_)
+    return
+  }
+
+  for held in @book.serve(name).tickets() { @portion(held.number).fate = :served }
+  @accepted.swap_remove(name)
+}
+
+fn Service.take_step(edit self, step: Step) {
+  match step {
+    :ask(guest, choice, is_outrun) => {
+      asked = requests(choice.dishes)
+      _ = if @accepted.has(guest.name) {
+        @book.amend(guest.name, asked, none)
+      } else {
+        @book.open(guest.name, asked)
+      }
+
+      @accepted[guest.name] = choice
+      @settle(is_outrun)
+    }
+    :cancel(guest, is_outrun) => if @accepted.swap_remove(guest.name) is not none {
+      @book.cancel(guest.name)
+      @settle(is_outrun)
+    }
+    :serve(guest) => if @accepted.has(guest.name) { @serve(guest.name) }
+    :advance(back) => if edit @portions.get(@portions.size - Int(back) % 6) is some(portion) {
+      advance(edit portion, @now)
+    }
+    :cook_everything => for number in @portions.keys() {
+      for _ in 0..2 { advance(edit @portion(number), copy @now) }
+    }
+    :pass_time => @now += 6m
+  }
+
+  @catch_up()
+}
+
+fn Service.check_rules(self) {
+  // Each guest is getting what she last asked for.
+  expect @book.orders.size == @accepted.size
+  for name, choice in @accepted {
+    foods = @book.order(name).tickets().map(held => copy @portion(held.number).food)
+    expect foods.join(" ") == choice.foods
+  }
+
+  // Each ticket on the rails is in exactly one place, and the rest of the started food is counted.
+  plated = @book.orders.flat_map(order => order.tickets()).map(held => held.number)
+  spares = @book.spares.map(spare => spare.ticket.number)
+  expect (plated + spares).sorted()
+    == @portions.keys().filter(number => @portion(number).fate is :on_rail(_))
+  expect @book.waste.values().sum() == @portions.count((_, portion) => portion.fate is :binned)
+
+  // Nothing waits to be cooked that nobody wants, or that a spare could stand in for.
+  for number in spares {
+    spare = @portion(number)
+    expect spare.fate is not :on_rail(:waiting)
+    expect not plated.any(
+      other => @portion(other) == Portion { food: spare.food, fate: :on_rail(:waiting) }
+    )
+    if spare.fate is :on_rail(:done(since)) { expect @now - since < spare_life }
+  }
+}
+
+test "the rules hold through any service" (steps: List<Step>) {
+  var service = Service {}
+  for step in steps {
+    service.take_step(step)
+    service.check_rules()
+  }
+}
+
+test "an amendment never takes food from another order, or sets it back" (
+  steps: List<Step>,
+  choice: Choice,
+) {
+  var service = Service {}
+  for step in steps { service.take_step(step) }
+  before = service.book.orders.filter(order => order.name != "ann")
+  service.take_step(:ask(:ann, choice, false))
+  for order in before {
+    after = service.book.order(order.name).tickets()
+    for at, held in order.tickets() {
+      expect after[at] == held or (not held.is_started() and after[at].is_started())
+    }
+  }
+}
