@@ -82,6 +82,9 @@ pub fn Book.amend(edit self, name: Name, requests: [Request], seen: Int?) -> Boo
   }
 
   claim if fails { @orders == old @orders }
+  claim @orders.size == old @orders.size and every i in 0..@orders.size {
+    (old @orders)[i].name == name or @orders[i] == (old @orders)[i]
+  }
 
   at = @position(name)
   edit order = @orders[at]
@@ -119,6 +122,28 @@ pub fn Book.serve(edit self, name: Name) -> Order {
   @orders.remove(at)
 }
 
+// Whether the same orders ask for the same food, whatever their tickets are.
+spec fn same_dishes(orders: [Order], others: [Order]) -> Bool {
+  orders.size == others.size and every i in 0..orders.size { is_same_order(orders[i], others[i]) }
+}
+
+spec fn is_same_order(order: Order, other: Order) -> Bool {
+  order.name == other.name
+    and order.dishes.size == other.dishes.size
+    and every i in 0..order.dishes.size {
+      order.dishes[i].parts.size == other.dishes[i].parts.size
+        and every k in 0..order.dishes[i].parts.size {
+          order.dishes[i].parts[k].recipe == other.dishes[i].parts[k].recipe
+        }
+    }
+}
+
+spec fn has_every_ticket(order: Order) -> Bool {
+  every dish in order.dishes {
+    every part in dish.parts { part.ticket is not none }
+  }
+}
+
 fn edit_parts<E>(edit orders: List<Order>, change: fn(Name, edit Part) fails E) {
   for edit order in orders {
     for edit dish in order.dishes {
@@ -141,6 +166,8 @@ fn note(name: Name, edit part: Part, sighting: Sighting, edit news: List<Event>)
 
 // Catches up with what the stations have done.
 pub fn Book.observe<E>(edit self, locate: fn(Ticket) -> Sighting fails E) {
+  claim same_dishes(@orders, old @orders)
+
   edit_parts(edit @orders, (name, edit part) => {
     if part.ticket is some(held) { note(name, edit part, locate(held), edit @news) }
   })
@@ -170,6 +197,11 @@ pub fn Book.settle<E>(
   spare_life: Duration,
   withdraw: fn(Ticket) -> Sighting fails E,
 ) -> List<Ticket> {
+  claim same_dishes(@orders, old @orders)
+  claim if succeeds {
+    every order in @orders { has_every_ticket(order) }
+  }
+
   @chase(withdraw)
   @bin_stale_spares(now, spare_life)
   @reuse(withdraw)
@@ -230,15 +262,29 @@ fn Book.reuse<E>(edit self, withdraw: fn(Ticket) -> Sighting fails E) {
 
 // Gives a new ticket to each part that has none, and returns those tickets.
 fn Book.order_remainder(edit self) -> List<Ticket> {
+  claim every order in @orders { has_every_ticket(order) }
+
   var issued = List<Ticket>()
-  edit_parts(edit @orders, (name, edit part) => {
-    if part.ticket is not none { return }
-    new = Ticket { number: @next_ticket, recipe: part.recipe }
-    @next_ticket += 1
-    part.fill(new)
-    @news.push(Event { order: name, ticket: new, outcome: :ordered })
-    issued.push(new)
-  })
+  for order_at, edit order in @orders {
+    invariant every i in 0..order_at { has_every_ticket(@orders[i]) }
+
+    for dish_at, edit dish in order.dishes {
+      invariant every i in 0..dish_at {
+        every part in order.dishes[i].parts { part.ticket is not none }
+      }
+
+      for part_at, edit part in dish.parts {
+        invariant every i in 0..part_at { dish.parts[i].ticket is not none }
+
+        if part.ticket is not none { continue }
+        new = Ticket { number: @next_ticket, recipe: part.recipe }
+        @next_ticket += 1
+        part.fill(new)
+        @news.push(Event { order: order.name, ticket: new, outcome: :ordered })
+        issued.push(new)
+      }
+    }
+  }
 
   issued
 }

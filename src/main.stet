@@ -9,6 +9,9 @@ import ./report
 import ./station
 import ./waiter
 
+// Every rename is one of the moves that `rail.can_move` allows.
+claim never uses io.rename except [Rail.move]
+
 // Takes and amends a restaurant's orders, while its kitchen cooks them.
 data Chase {
   kitchen: cli.File?,  // the shared folder, which has menu.json (default: the current one)

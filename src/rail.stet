@@ -22,6 +22,13 @@ pub table can_move(from: Stage, to: Stage) -> Bool {
   _        | _                      => false
 }
 
+// Withdrawing and starting need the same name, and a ticket never gets that name back.
+claim every from: Stage, to: Stage {
+  if can_move(from, to) {
+    Int(from) < Int(to) and if to is :cooking | :withdrawn { from is :waiting }
+  }
+}
+
 pub type Rail { pub readonly station: Text, pub readonly folder: Path }
 
 pub data Entry { number: Int, stage: Stage }
