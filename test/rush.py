@@ -1,0 +1,126 @@
+#!/usr/bin/env python3
+"""A rush of real processes: waiters amend at random while cooks claim, and some of each are killed.
+
+Afterward, what the waiters were told has to agree with what the cooks did.
+"""
+import json
+import os
+import random
+import re
+import subprocess
+import threading
+import time
+from collections import Counter
+from concurrent.futures import ThreadPoolExecutor
+
+PROGRAM = os.environ["PROGRAM"]
+STATIONS = ["grill", "fryer"]
+MENU = {
+    "stations": {station: {"cooks": 2} for station in STATIONS},
+    "components": {
+        "steak": {"station": "grill", "seconds": 0, "options": [["rare", "medium"], ["no-salt"]]},
+        "fries": {"station": "fryer", "seconds": 0, "options": [["no-salt"]]},
+    },
+    "dishes": {"steak-frites": ["steak", "fries"], "fries": ["fries"]},
+}
+FOODS = {
+    "fries": ["fries"],
+    "fries+no-salt": ["fries+no-salt"],
+    "steak-frites+rare": ["steak+rare", "fries"],
+    "steak-frites+medium": ["steak+medium", "fries"],
+    "steak-frites+no-salt+rare": ["steak+no-salt+rare", "fries+no-salt"],
+}
+
+told = []  # all that the waiters saw
+cooked = []  # all that the cooks saw
+closing = threading.Event()
+
+
+def start(*words):
+    pipe = subprocess.PIPE
+    return subprocess.Popen([PROGRAM, *words], stdout=pipe, stderr=pipe, text=True)
+
+
+def chase(*words):
+    process = start(*words)
+    out, err = process.communicate(timeout=120)
+    assert process.returncode == 0, (words, err)
+    told.append(out + err)
+    return out
+
+
+def run_briefly(seconds, *words):
+    process = start(*words)
+    time.sleep(seconds)
+    process.kill()
+    out, err = process.communicate()
+    assert process.returncode in (0, -9), (words, err)
+    return out + err
+
+
+def cook(station):
+    while not closing.is_set():
+        cooked.append(run_briefly(random.uniform(0, 0.05), "station", station, "--timer"))
+        time.sleep(random.uniform(0, 0.2))  # Tickets pile up meanwhile, so that some are caught.
+
+
+def wait_on(table):
+    """Returns the dishes that the table finally asked for."""
+    dishes = ["fries"]
+    chase("order", table, *dishes)
+    for turn in range(150):
+        if table == "t1" and turn == 110:
+            set_spare_life(3600)
+        dishes = random.choices(list(FOODS), k=random.randint(1, 4))
+        if random.random() < 0.3:
+            told.append(run_briefly(random.uniform(0, 0.02), "amend", table, *dishes))
+        chase("amend", table, *dishes)
+    return dishes
+
+
+def tickets(pattern, texts):
+    """Returns the number and food of the ticket that follows each match."""
+    return re.findall(rf"{pattern} +#(\d+) ([\w+-]+)", "\n".join(texts))
+
+
+def set_spare_life(seconds):
+    with open("menu.new", "w") as file:
+        json.dump({**MENU, "spare_seconds": seconds}, file)
+    os.rename("menu.new", "menu.json")
+
+
+# At first no spare is kept, so that most amendments race a cook. Later ones mostly reuse food.
+set_spare_life(0)
+tables = ["t1", "t2", "t3", "t4"]
+with ThreadPoolExecutor(8) as pool:
+    cooks = [pool.submit(cook, station) for station in STATIONS * 2]
+    try:
+        last_asked = list(pool.map(wait_on, tables))
+    finally:
+        closing.set()
+    for each in cooks:
+        each.result()
+
+for station in STATIONS:
+    cooked.append(chase("station", station, "--timer", "--until-idle"))
+
+started = dict(tickets("(?:started|took over)", cooked))
+caught = dict(tickets("caught", told))
+too_late = dict(tickets("too late", told))
+assert not caught.keys() & started.keys(), "a ticket was both caught and cooked"
+assert too_late.keys() <= started.keys(), "a ticket was called started, but never cooked"
+for word in ["started", "done"]:
+    assert max(Counter(tickets(word, cooked)).values()) == 1, f"a ticket was {word} twice"
+
+served = []
+for table, dishes in zip(tables, last_asked):
+    plate = [number for number, _ in tickets("   ", [chase("serve", table)])]
+    assert [started[number] for number in plate] == [food for dish in dishes for food in FOODS[dish]]
+    served += plate
+
+board = chase("show")
+kept = served + [number for number, _ in tickets("spare:", [board])]
+assert len(set(kept)) == len(kept), "a portion is in two places"
+waste = {food: int(count) for count, food in re.findall(r"thrown away: (\d+) x (\S+)", board)}
+assert Counter(started[number] for number in kept) + Counter(waste) == Counter(started.values())
+print(f"{len(caught)} caught, {len(too_late)} too late, {len(tickets('reused', told))} reused")
