@@ -52,7 +52,9 @@ fn run(kitchen: Path, command: Command) {
     }
   }
 
-  io.write_stdout(answer)
+  io.write_stdout(answer) catch e {
+    fail error.other("the command was carried out, but its answer was lost: {e}")
+  }
 }
 
 fn main() -> u8 {

@@ -53,8 +53,12 @@ pub fn Turn.begin(kitchen: Path, offered: Menu) -> Turn {
 
 // Accepts the changes that were made to the book, and then has the kitchen follow them.
 pub fn Turn.accept(edit self) {
-  @save()
-  @settle()
+  {
+    @save()
+    @settle()
+  } catch e {
+    fail error.other("the change may have been accepted, so run the command again: {e}")
+  }
 }
 
 fn Turn.settle(edit self) {

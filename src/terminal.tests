@@ -93,6 +93,19 @@ test "whatever fails, an amendment happens whole or not at all" {
   with_fries_to_reuse(() => check_all_or_nothing("amend t1 salad+no-nuts", reads: ["show"]))
 }
 
+test "a waiter isn't left to think that an accepted amendment was refused" {
+  in_kitchen(() => {
+    _ = chase("order t4 fries")
+    result = simulate(() => run_command("amend t4 salad"))
+    status = run_command("show").stdout
+    if result.stderr.contains("was carried out") {
+      expect status.starts_with("t4, revision 2")
+    } else if result.exit_code == 1 and not result.stderr.contains("may have been accepted") {
+      expect status.starts_with("t4, revision 1")
+    }
+  })
+}
+
 test "whatever fails, canceling or serving happens whole or not at all" {
   with_fries_to_reuse(() => check_all_or_nothing(each("cancel t2", "serve t1"), reads: ["show"]))
 }
