@@ -7,11 +7,15 @@ import ./report
 import ./terminal { Turn }
 
 // What a turn finds to catch up on isn't part of its command's answer, so it goes to standard
-// error.
+// error. That turn is given up first, since a stopped screen would otherwise stop every terminal.
 fn begin(kitchen: Path, offered: Menu) -> Turn {
-  var turn = Turn.begin(kitchen, offered)
-  for line in report.events(turn.book.take_news()).lines() { io.print_error("meanwhile: {line}") }
-  turn
+  loop {
+    var turn = Turn.begin(kitchen, offered)
+    news = turn.book.take_news()
+    if news.is_empty() { return turn }
+    _ = take turn
+    for line in report.events(news).lines() { io.print_error("meanwhile: {line}") }
+  }
 }
 
 fn forecast(turn: Turn, offered: Menu) -> Forecast {

@@ -21,3 +21,14 @@ prints '#1 fries  waiting' chase order t1 fries
 printf '\n' | prints 'started #1 fries' chase station fryer
 printf '\n1\n' | prints 'took over #1 fries' chase station fryer
 prints 't1, revision 1: ready' chase show t1
+
+# A terminal that has news, but whose screen is stuck, doesn't hold up the others.
+chase order t2 $(yes salad | head -n 1000) > /dev/null
+rm kitchen/stations/larder/*
+mkfifo screen
+"$PROGRAM" --kitchen kitchen show > /dev/null 2> screen &
+exec 3< screen
+read -r _first_line <&3
+prints 't1, revision 1: served' timeout 30 "$PROGRAM" --kitchen kitchen serve t1
+cat <&3 > /dev/null
+wait $!
