@@ -3,6 +3,7 @@
 ## Open questions about the spec
 - **May food that's still cooking be reused?** The spec only names finished components. Here it may, under the same rule of an exact match, since it will be finished anyway and would otherwise be cooked twice.
 - **How long does unwanted food stay fit to reuse?** The spec doesn't say. The menu has to give a time, and after that the food is binned.
+- **Does "every modification" mean the dish's or the component's?** Here it's the component's. So the steak of a steak-salad+no-nuts can come from a steak-frites, unless the menu lists no-nuts for steak too. A menu should list an allergy on every component that it affects.
 
 ## Rules that must always hold
 1. A ticket is either caught before cooking or acknowledged as started, and never both.
@@ -11,3 +12,17 @@
 4. A guest never gets reused food unless every modification matches, and one portion never goes to two guests.
 5. Whatever an accepted order needs gets cooked, even if a terminal or a station dies or the power fails.
 6. Food that was started is served, kept as a spare or counted as waste. It never just disappears.
+
+## Other rules
+- An order's dishes are served together, and its name is free again once it's served or canceled.
+- `order` with the name of an open order changes nothing if the dishes are the same, and is refused if they aren't. An amendment to the dishes that an order has already makes no new revision.
+- An amended order keeps the matching tickets that are furthest along, and the dishes that are listed first get the best of them.
+- A station takes abandoned tickets first, and then the oldest. So a remake goes to the back, and never delays another order.
+- Started food is always finished, even if nobody wants it. If its cook leaves, another takes it over within 2 seconds of being free.
+- A spare goes to the oldest order whose own ticket for that food hasn't been started. Food is never taken from an order that still wants it.
+- A spare's age counts from when it was finished, by its file's change time. It's binned by the first terminal command after it gets too old. Food that an order still wants is never binned.
+- Times are rounded up to whole minutes. They assume the menu's number of cooks, and that a late cook is about to finish.
+- A ticket whose file was removed is reported as lost, and ordered again if it's still wanted. It counts as waste only if it was a spare, since nothing else says that it was started.
+- What a command finishes for an earlier one, or bins, goes to standard error after "meanwhile:".
+- Editing the menu doesn't change the tickets of open orders. While the menu can't be read, no command starts.
+- If book.json is damaged, or older than the tickets, the terminals refuse to work until it's mended.
