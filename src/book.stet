@@ -2,7 +2,7 @@
 // tells it what's on the rails.
 import json { Json }
 import ./food { Name, Request }
-import ./order { Order, Part, is_finished_as_asked }
+import ./order { Order, Part, is_finished_as_asked, is_order_for }
 import ./ticket { Progress, Sighting, Ticket }
 
 pub type Book {
@@ -60,7 +60,7 @@ pub fn Book.take_news(edit self) -> List<Event> { replace(edit @news, []) }
 // Accepts a new order. Returns false if it's there already, so that a waiter can safely try again.
 pub fn Book.open(edit self, name: Name, requests: [Request]) -> Bool {
   claim if succeeds {
-    @orders.any(order => order.name == name and order.asks_for(requests))
+    @orders.any(order => order.name == name and is_order_for(order, requests))
   }
 
   claim if (old @orders).any(order => order.name == name) { @orders == old @orders }
@@ -78,7 +78,7 @@ pub fn Book.open(edit self, name: Name, requests: [Request]) -> Bool {
 // refuses to overwrite a revision that the waiter doesn't know of.
 pub fn Book.amend(edit self, name: Name, requests: [Request], seen: Int?) -> Bool {
   claim if succeeds {
-    @orders.any(order => order.name == name and order.asks_for(requests))
+    @orders.any(order => order.name == name and is_order_for(order, requests))
   }
 
   claim if fails { @orders == old @orders }

@@ -9,8 +9,19 @@ import ./report
 import ./station
 import ./waiter
 
-// Every rename is one of the moves that `rail.can_move` allows.
-claim never uses io.rename except [Rail.move]
+// `Rail.move` is the only way that a ticket gets renamed.
+claim never uses files except [
+  files.read,
+  io.lock,
+  io.File.lock,
+  io.open_to_write,
+  io.make_folders,
+  io.save,
+  io.sync,
+  io.sync_all,
+  io.remove,
+  Rail.move,
+]
 
 // Takes and amends a restaurant's orders, while its kitchen cooks them.
 data Chase {

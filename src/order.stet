@@ -51,26 +51,37 @@ pub spec fn is_finished_as_asked(part: Part) -> Bool {
 }
 
 fn Dish.new(request: Request) -> Dish {
-  claim result.is_for(request)
-
   Dish { title: request.title, parts: request.recipes.map(recipe => Part { recipe, ticket: none }) }
 }
 
-pub fn Dish.is_for(self, request: Request) -> Bool {
+fn Dish.is_for(self, request: Request) -> Bool {
+  claim if result { is_dish_for(self, request) }
+
   @title == request.title
     and @parts.size == request.recipes.size
     and every i in 0..@parts.size { @parts[i].recipe.food == request.recipes[i].food }
 }
 
+// The claims use this and not `asks_for`, so that a slip there can't make them empty.
+pub spec fn is_order_for(order: Order, requests: [Request]) -> Bool {
+  order.dishes.size == requests.size
+    and every i in 0..requests.size { is_dish_for(order.dishes[i], requests[i]) }
+}
+
+spec fn is_dish_for(dish: Dish, request: Request) -> Bool {
+  dish.parts.size == request.recipes.size
+    and every i in 0..dish.parts.size { dish.parts[i].recipe.food == request.recipes[i].food }
+}
+
 pub fn Order.new(name: Name, requests: [Request]) -> Order {
-  claim result.name == name and result.asks_for(requests)
+  claim result.name == name and is_order_for(result, requests)
 
   Order { name, revision: 1, dishes: requests.map(request => Dish.new(request)) }
 }
 
 // Replaces the dishes, keeps the best of the tickets that still fit, and returns the others.
 pub fn Order.amend(edit self, requests: [Request]) -> List<Ticket> {
-  claim @name == old @name and @asks_for(requests)
+  claim @name == old @name and is_order_for(self, requests)
 
   var unused = @tickets().sorted_by(held => held.rank())
   @dishes = requests.map(request => Dish.new(request))
@@ -85,6 +96,8 @@ pub fn Order.amend(edit self, requests: [Request]) -> List<Ticket> {
 }
 
 pub fn Order.asks_for(self, requests: [Request]) -> Bool {
+  claim if result { is_order_for(self, requests) }
+
   @dishes.size == requests.size and every i in 0..requests.size { @dishes[i].is_for(requests[i]) }
 }
 

@@ -69,6 +69,10 @@ pub fn Rail.list(self) -> List<Entry> {
 // once.
 pub fn Rail.move(self, number: Int, from: Stage, to: Stage) -> Bool {
   proved require can_move(from, to)
+  claim before io.rename(source, target, _) {
+    identical(source, @file(number, from)) and identical(target, @file(number, to))
+  }
+
   claim if succeeds { result == (io.rename returned _) }
 
   io.rename(

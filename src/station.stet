@@ -48,7 +48,9 @@ fn hold(at: Rail, number: Int, stage: Stage) -> Held? {
 fn claim_waiting(at: Rail, number: Int) -> Held? {
   // A cook only gets a ticket by winning the rename.
   claim if succeeds and result is some(held) {
-    held.ticket.number == number and Rail.move(_, number, :waiting, :cooking) returned true
+    held.ticket.number == number
+      and io.File.lock returned _
+      and Rail.move(_, number, :waiting, :cooking) returned true
   }
 
   held = try hold(at, number, :waiting)
