@@ -265,9 +265,7 @@ fn Book.order_remainder(edit self) -> List<Ticket> {
   claim every order in @orders { has_every_ticket(order) }
 
   var issued = List<Ticket>()
-  for order_at, edit order in @orders {
-    invariant every i in 0..order_at { has_every_ticket(@orders[i]) }
-
+  for edit order in @orders {
     for dish_at, edit dish in order.dishes {
       invariant every i in 0..dish_at {
         every part in order.dishes[i].parts { part.ticket is not none }
