@@ -37,3 +37,29 @@ test "a mistake in the menu is named" {
   expect problem("480", "-1").contains("seconds")
   expect problem(`"cooks": 2`, `"cooks": 0`).contains("cooks")
 }
+
+test "a name is one word that can't be taken for a path or an option" {
+  for name in ["char grill", "a+b", "a/b", "bell\\u0007", ".hidden", "-x", ""] {
+    expect problem("grill", name).contains("has to be one word")
+  }
+}
+
+type Word = rare | medium | no_salt | no_nuts
+
+// Written out from the example menu by hand.
+test "however a dish is typed, each cook gets just the modifications for that component" (
+  words: List<Word>,
+) {
+  typed = words.map(word => "+{word.name.replace("_", "-")}").join("")
+  if words.has(:rare) and words.has(:medium) {
+    expect foods("steak-salad{typed}") == "one steak-salad can't be both medium and rare"
+    return
+  }
+
+  var steak = "steak"
+  if words.has(:medium) { steak.add("+medium") }
+  if words.has(:no_salt) { steak.add("+no-salt") }
+  if words.has(:rare) { steak.add("+rare") }
+  salad = if words.has(:no_nuts) { "salad+no-nuts" } else { "salad" }
+  expect foods("steak-salad{typed}") == "grill:{steak} larder:{salad}"
+}
