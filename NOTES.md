@@ -25,4 +25,5 @@
 - A ticket whose file was removed is reported as lost, and ordered again if it's still wanted. It counts as waste only if it was a spare, since nothing else says that it was started.
 - What a command finishes for an earlier one, or bins, goes to standard error after "meanwhile:".
 - Editing the menu doesn't change the tickets of open orders. While the menu can't be read, no command starts.
+- A station's folder can't be a symbolic link. While a station on the menu has one, the terminals and that station refuse to work.
 - If book.json is damaged, or older than the tickets, the terminals refuse to work until it's mended.

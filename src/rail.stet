@@ -7,6 +7,7 @@
 // A station's claim and a terminal's withdrawal rename the same name, so the kernel lets just one
 // of them succeed. That's the only agreement between the two, and neither ever waits for the other.
 // The stages share a folder because a power cut can leave half of a move between two.
+import error
 import file_details
 import io
 import json
@@ -40,6 +41,13 @@ pub fn Rail.of(kitchen: Path, station: Str) -> Rail {
 pub fn Rail.create(kitchen: Path, station: Name) -> Rail {
   rail = Rail.of(kitchen, station)
   io.make_folders(rail.folder)
+
+  // `all` leaves out a link, so its drafts would never be shown. Nor can it follow one, since two
+  // stations in one folder would remove each other's tickets.
+  if file_details.metadata(rail.folder, follow: false)?.kind != :folder {
+    fail error.other("stations/{station} has to be a folder, and not a link")
+  }
+
   rail
 }
 

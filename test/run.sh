@@ -22,6 +22,14 @@ printf '\n' | prints 'started #1 fries' chase station fryer
 printf '\n1\n' | prints 'took over #1 fries' chase station fryer
 prints 't1, revision 1: ready' chase show t1
 
+# An order isn't taken for a station whose tickets would never be shown.
+mv kitchen/stations/grill kitchen/stations/charcoal
+ln -s charcoal kitchen/stations/grill
+if chase order t3 burger 2> out; then echo 'a linked station was accepted'; exit 1; fi
+grep -qF 'stations/grill has to be a folder, and not a link' out
+rm kitchen/stations/grill
+prints '#2 patty  waiting' chase order t3 burger
+
 # A terminal that has news, but whose screen is stuck, doesn't hold up the others.
 chase order t2 $(yes salad | head -n 1000) > /dev/null
 rm kitchen/stations/larder/*
