@@ -3,7 +3,7 @@
 import json { Json }
 import ./food { Name, Request }
 import ./order { Order, Part, is_finished_as_asked, is_order_for }
-import ./ticket { Progress, Sighting, Ticket }
+import ./ticket { Label, Progress, Sighting, Ticket, count_in }
 
 pub type Book {
   pub readonly next_ticket: Int = 1,
@@ -13,6 +13,10 @@ pub type Book {
   pub readonly waste: Map<Text, Int> = Map(),  // how many portions of each food were thrown away
   news: List<Event> = [],
 }
+  // The four exceptions are private, and put back a ticket that their caller has just taken out.
+  claim every method except [drop, keep_as_spare, tell, write_off] {
+    if succeeds and (old self).is_sound() { @is_sound() and @next_ticket >= old @next_ticket }
+  }
 
 pub Book is Json {
   is_saved = true
@@ -43,7 +47,11 @@ pub Refusal is Shown {
   }
 }
 
-pub fn Book.new() -> Book { Book {} }
+pub fn Book.new() -> Book {
+  claim result.is_sound()
+
+  Book {}
+}
 
 fn Book.position(self, name: Name) -> Size {
   @orders.find_where(order => order.name == name) else fail Refusal.not_open(name)
@@ -52,7 +60,18 @@ fn Book.position(self, name: Name) -> Size {
 pub fn Book.order(self, name: Name) -> read Order { @orders[@position(name)] }
 
 pub fn Book.tickets(self) -> List<Ticket> {
-  @orders.flat_map(order => order.tickets()) + (@dropped + @spares).map(leftover => leftover.ticket)
+  claim every label: Label {
+    count_in(result, label) + count_closed(@news, label) == @count(label)
+  }
+
+  ordered = @orders.flat_map(order => order.tickets())
+  left = (@dropped + @spares).map(leftover => leftover.ticket)
+  prove every label: Label { count_in(ordered, label) == count_ordered(@orders, label) }
+  prove every label: Label {
+    count_in(left, label) == count_left(@dropped + @spares, label)
+  }
+
+  ordered + left
 }
 
 pub fn Book.take_news(edit self) -> List<Event> { replace(edit @news, []) }
@@ -64,6 +83,7 @@ pub fn Book.open(edit self, name: Name, requests: [Request]) -> Bool {
   }
 
   claim if (old @orders).any(order => order.name == name) { @orders == old @orders }
+  claim has_same_tickets(self, old self)
 
   if @orders.first_where(order => order.name == name) is some(existing) {
     if not existing.asks_for(requests) { fail Refusal.already_open(name) }
@@ -86,6 +106,8 @@ pub fn Book.amend(edit self, name: Name, requests: [Request], seen: Int?) -> Boo
     (old @orders)[i].name == name or @orders[i] == (old @orders)[i]
   }
 
+  claim has_same_tickets(self, old self)
+
   at = @position(name)
   edit order = @orders[at]
   if order.asks_for(requests) { return false }
@@ -98,11 +120,17 @@ pub fn Book.amend(edit self, name: Name, requests: [Request], seen: Int?) -> Boo
 }
 
 pub fn Book.cancel(edit self, name: Name) {
+  claim has_same_tickets(self, old self)
+
   canceled = @orders.remove(@position(name))
   @drop(name, canceled.tickets())
 }
 
 fn Book.drop(edit self, name: Name, tickets: [Ticket]) {
+  claim every label: Label {
+    @count(label) == (old self).count(label) + count_in(tickets, label)
+  }
+
   for unwanted in tickets { @dropped.push(Leftover { order: name, ticket: unwanted }) }
 }
 
@@ -116,6 +144,12 @@ pub fn Book.serve(edit self, name: Name) -> Order {
   }
 
   claim if fails { @orders == old @orders }
+
+  claim if succeeds {
+    every label: Label {
+      @count(label) + result.count(label) == (old self).count(label)
+    }
+  }
 
   at = @position(name)
   if not @orders[at].is_ready() { fail Refusal.not_ready(name) }
@@ -154,6 +188,11 @@ fn edit_parts<E>(edit orders: List<Order>, change: fn(Name, edit Part) fails E) 
 
 // Notes where a part's ticket was seen. One that will never be cooked leaves the part empty.
 fn note(name: Name, edit part: Part, sighting: Sighting, edit news: List<Event>) {
+  claim every label: Label {
+    part.count(label) + count_closed(news, label)
+      == (old part).count(label) + count_closed(old news, label)
+  }
+
   held = part.ticket else panic("only a part that has a ticket is looked for")
   match sighting {
     :found(progress) => return part.set_progress(progress)
@@ -167,12 +206,24 @@ fn note(name: Name, edit part: Part, sighting: Sighting, edit news: List<Event>)
 // Catches up with what the stations have done.
 pub fn Book.observe<E>(edit self, locate: fn(Ticket) -> Sighting fails E) {
   claim same_dishes(@orders, old @orders)
+  claim if succeeds { has_same_tickets(self, old self) }
+
+  claim if succeeds {
+    @wasted() + @spares.size == (old self).wasted() + old @spares.size
+  }
 
   edit_parts(edit @orders, (name, edit part) => {
+    invariant has_same_tickets(self, old self)
+
     if part.ticket is some(held) { note(name, edit part, locate(held), edit @news) }
   })
 
-  for spare in replace(edit @spares, []) {
+  spares = replace(edit @spares, [])
+  for at, spare in spares {
+    invariant every label: Label {
+      @count(label) + count_left(spares[at..], label) == (old self).count(label)
+    }
+
     if locate(spare.ticket) is :found(progress) {
       @keep_as_spare(spare, progress)
     } else {
@@ -202,6 +253,18 @@ pub fn Book.settle<E>(
     every order in @orders { has_every_ticket(order) }
   }
 
+  claim if succeeds {
+    every label: Label {
+      @count(label) == (old self).count(label) + count_in(result, label)
+    }
+  }
+
+  claim if succeeds {
+    every i, new in result { new.number == old @next_ticket + i }
+  }
+
+  claim if succeeds { has_counted_waste(self, old self) }
+
   @chase(withdraw)
   @bin_stale_spares(now, spare_life)
   @reuse(withdraw)
@@ -211,9 +274,15 @@ pub fn Book.settle<E>(
 // Tries to withdraw each dropped ticket. Only that attempt decides its fate, and never the progress
 // that was last seen, since a station may have claimed it since.
 fn Book.chase<E>(edit self, withdraw: fn(Ticket) -> Sighting fails E) {
-  claim @orders == old @orders
+  claim @orders == old @orders and has_counted_waste(self, old self)
+  claim if succeeds { has_same_tickets(self, old self) }
 
-  for leftover in replace(edit @dropped, []) {
+  dropped = replace(edit @dropped, [])
+  for at, leftover in dropped {
+    invariant every label: Label {
+      @count(label) + count_left(dropped[at..], label) == (old self).count(label)
+    }
+
     match withdraw(leftover.ticket) {
       :withdrawn => @tell(leftover, :caught)
       :lost => @tell(leftover, :lost)
@@ -226,11 +295,19 @@ fn Book.chase<E>(edit self, withdraw: fn(Ticket) -> Sighting fails E) {
 }
 
 fn Book.bin_stale_spares(edit self, now: Moment, life: Duration) {
+  claim has_counted_waste(self, old self)
   claim every spare in @spares {
     if spare.ticket.progress is :done(since) { now - since < life }
   }
 
-  for spare in replace(edit @spares, []) {
+  claim has_same_tickets(self, old self)
+
+  spares = replace(edit @spares, [])
+  for at, spare in spares {
+    invariant every label: Label {
+      @count(label) + count_left(spares[at..], label) == (old self).count(label)
+    }
+
     if spare.ticket.progress is :done(since) and now - since >= life {
       @write_off(spare, :binned)
     } else {
@@ -240,15 +317,28 @@ fn Book.bin_stale_spares(edit self, now: Moment, life: Duration) {
 }
 
 fn Book.write_off(edit self, spare: Leftover, outcome: Outcome) {
-  @waste.increment(spare.ticket.recipe.food.title())
+  claim every title: Text {
+    (@waste.get(title) else 0)
+      == ((old @waste).get(title) else 0) + Int(title == spare.ticket.recipe.food.title())
+  }
+
+  claim @wasted() == (old self).wasted() + 1
+
+  @waste.get_or_insert(spare.ticket.recipe.food.title(), 0) += 1
   @tell(spare, outcome)
 }
 
 // Gives each spare to the oldest order that wants exactly that food and hasn't had its own started.
 // An order's own ticket has to be caught first, or the portion would be cooked twice.
 fn Book.reuse<E>(edit self, withdraw: fn(Ticket) -> Sighting fails E) {
+  claim if succeeds { has_same_tickets(self, old self) }
+
+  claim has_counted_waste(self, old self)
+
   @spares.sort_by(spare => spare.ticket.rank())
   edit_parts(edit @orders, (name, edit part) => {
+    invariant has_same_tickets(self, old self)
+
     if part.ticket is some(held) and held.is_started() { return }
     at = @spares.find_where(spare => part.accepts(spare.ticket)) else return
     if part.ticket is some(held) { note(name, edit part, withdraw(held), edit @news) }
@@ -263,6 +353,15 @@ fn Book.reuse<E>(edit self, withdraw: fn(Ticket) -> Sighting fails E) {
 // Gives a new ticket to each part that has none, and returns those tickets.
 fn Book.order_remainder(edit self) -> List<Ticket> {
   claim every order in @orders { has_every_ticket(order) }
+
+  claim every label: Label {
+    @count(label) == (old self).count(label) + count_in(result, label)
+  }
+
+  claim @next_ticket == old @next_ticket + result.size
+  claim every i, new in result { new.number == old @next_ticket + i }
+
+  claim has_counted_waste(self, old self)
 
   var issued = List<Ticket>()
   for edit order in @orders {
@@ -285,4 +384,46 @@ fn Book.order_remainder(edit self) -> List<Ticket> {
   }
 
   issued
+}
+
+// How many tickets with this label the book accounts for. It has them, or else its news says that
+// they were caught, binned or lost.
+pub spec fn Book.count(self, label: Label) -> Int {
+  count_ordered(@orders, label)
+    + count_left(@dropped, label)
+    + count_left(@spares, label)
+    + count_closed(@news, label)
+}
+
+spec fn count_ordered(orders: [Order], label: Label) -> Int {
+  orders.sum(order => order.count(label))
+}
+
+spec fn count_left(leftovers: [Leftover], label: Label) -> Int {
+  leftovers.sum(leftover => leftover.ticket.count(label))
+}
+
+spec fn count_closed(news: [Event], label: Label) -> Int {
+  news.sum(event => if event.outcome is :caught | :binned | :lost {
+    event.ticket.count(label)
+  } else {
+    0
+  })
+}
+
+// No two tickets have the same number, and no ticket has one that's still to be issued.
+pub spec fn Book.is_sound(self) -> Bool {
+  every label: Label { @count(label) <= Int(label.number < @next_ticket) }
+}
+
+spec fn Book.wasted(self) -> Int { @waste.values().sum() }
+spec fn count_binned(news: [Event]) -> Int { news.count(event => event.outcome is :binned) }
+
+spec fn has_same_tickets(book: Book, earlier: Book) -> Bool {
+  every label: Label { book.count(label) == earlier.count(label) }
+}
+
+// The waste has grown by one for each portion that was binned since.
+spec fn has_counted_waste(book: Book, earlier: Book) -> Bool {
+  book.wasted() - earlier.wasted() == count_binned(book.news) - count_binned(earlier.news)
 }

@@ -177,3 +177,13 @@ test "an amendment never takes food from another order, or sets it back" (
     }
   }
 }
+
+test "a ticket that vanishes as it's chased is called lost, and isn't kept as a spare" {
+  var state = Book.new()
+  _ = state.open("t1", requests("fries"))
+  _ = state.settle(Moment.epoch(), spare_life, _ => :lost)
+  state.cancel("t1")
+  _ = state.settle(Moment.epoch(), spare_life, _ => :lost)
+  expect state.take_news().map(event => event.outcome) == [:ordered, :lost]
+  expect state.tickets().is_empty() and state.waste.is_empty()
+}

@@ -1,7 +1,7 @@
 // An order as it was last accepted, and the ticket that stands behind each of its components.
 import json { Json }
 import ./food { Name, Recipe, Request }
-import ./ticket { Progress, Ticket }
+import ./ticket { Label, Progress, Ticket, count_in }
 
 // One component of one dish. A ticket is moved into a part and out of it, and never shared.
 pub type Part { pub readonly recipe: Recipe, pub readonly ticket: Ticket? }
@@ -51,6 +51,8 @@ pub spec fn is_finished_as_asked(part: Part) -> Bool {
 }
 
 fn Dish.new(request: Request) -> Dish {
+  claim every label: Label { result.count(label) == 0 }
+
   Dish { title: request.title, parts: request.recipes.map(recipe => Part { recipe, ticket: none }) }
 }
 
@@ -75,6 +77,7 @@ spec fn is_dish_for(dish: Dish, request: Request) -> Bool {
 
 pub fn Order.new(name: Name, requests: [Request]) -> Order {
   claim result.name == name and is_order_for(result, requests)
+  claim every label: Label { result.count(label) == 0 }
 
   Order { name, revision: 1, dishes: requests.map(request => Dish.new(request)) }
 }
@@ -82,6 +85,9 @@ pub fn Order.new(name: Name, requests: [Request]) -> Order {
 // Replaces the dishes, keeps the best of the tickets that still fit, and returns the others.
 pub fn Order.amend(edit self, requests: [Request]) -> List<Ticket> {
   claim @name == old @name and is_order_for(self, requests)
+  claim every label: Label {
+    @count(label) + count_in(result, label) == (old self).count(label)
+  }
 
   var unused = @tickets().sorted_by(held => held.rank())
   @dishes = requests.map(request => Dish.new(request))
@@ -104,5 +110,15 @@ pub fn Order.asks_for(self, requests: [Request]) -> Bool {
 pub fn Order.is_ready(self) -> Bool { @dishes.all(dish => dish.is_ready()) }
 
 pub fn Order.tickets(self) -> List<Ticket> {
+  claim every label: Label { count_in(result, label) == @count(label) }
+
   @dishes.flat_map(dish => dish.parts.filter_map(part => part.ticket))
+}
+
+// How many of the tickets that it holds have this label.
+pub spec fn Order.count(self, label: Label) -> Int { @dishes.sum(dish => dish.count(label)) }
+pub spec fn Dish.count(self, label: Label) -> Int { @parts.sum(part => part.count(label)) }
+
+pub spec fn Part.count(self, label: Label) -> Int {
+  if @ticket is some(held) { held.count(label) } else { 0 }
 }

@@ -35,3 +35,17 @@ pub fn Ticket.title(self) -> Text { "#{@number} {@recipe.food.title()}" }
 
 // What a look at a ticket's file finds. It's lost if someone has removed the file.
 pub type Sighting = found(Progress) | withdrawn | lost
+
+// What the claims count tickets by: a number, and perhaps a recipe too. The first shows that no
+// number is shared, and the second that a number always stands for the same food.
+pub spec data Label { number: Int, recipe: Recipe? }
+
+pub spec fn Ticket.count(self, label: Label) -> Int {
+  claim 0 <= result <= 1
+
+  Int(@number == label.number and (label.recipe is none or label.recipe == @recipe))
+}
+
+pub spec fn count_in(tickets: [Ticket], label: Label) -> Int {
+  tickets.sum(held => held.count(label))
+}

@@ -1,5 +1,5 @@
 // Amendments, as a waiter sees them.
-import server/scenarios { move_clock, run_command }
+import server/scenarios { move_clock, remove_file, run_command }
 import ./scenes { chase, cook_all, in_kitchen, refusal, start_one }
 
 with scenarios
@@ -146,5 +146,18 @@ test "food that's already too old when it's dropped is wasted at once" {
     move_clock(1h)
     expect chase("cancel t1").ends_with("t1: canceled\nwasted: #1 fries")
     expect chase("show t2").contains("#2 fries  waiting")
+  })
+}
+
+test "a spare whose file was removed is counted as waste, and never reused" {
+  in_kitchen(() => {
+    _ = chase("order t1 fries")
+    _ = cook_all("fryer")
+    _ = chase("cancel t1")
+    remove_file("stations/fryer/1.done")
+    result = run_command("order t2 fries")
+    expect result.stderr == "meanwhile: lost  #1 fries  of t1, since its file is gone\n"
+    expect result.stdout.contains("#2 fries  waiting")
+    expect chase("show").ends_with("\nthrown away: 1 x fries")
   })
 }
