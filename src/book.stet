@@ -1,5 +1,6 @@
 // The open orders, and the tickets that were issued for them. It touches no files: the terminal
 // tells it what's on the rails.
+import error
 import json { Json }
 import ./food { Name, Request }
 import ./order { Order, Part, is_finished_as_asked, is_order_for }
@@ -51,6 +52,40 @@ pub fn Book.new() -> Book {
   claim result.is_sound()
 
   Book {}
+}
+
+// Reads a saved book. One that's damaged could still be valid JSON, so its numbers are checked.
+pub fn Book.decode(saved: [u8]) -> Book {
+  claim if succeeds { result.is_sound() and result.news.is_empty() }
+
+  loaded = Book { ..json.decode_saved<Book>(saved), news: [] }
+  check_numbers(loaded.tickets(), loaded.next_ticket)
+  loaded
+}
+
+fn check_numbers(tickets: [Ticket], next_ticket: Int) {
+  claim succeeds
+    == every label: Label { count_in(tickets, label) <= Int(label.number < next_ticket) }
+
+  var seen = Set<Int>()
+  for at, held in tickets {
+    invariant every label: Label {
+      count_in(tickets[..at], label) <= Int(seen.has(label.number))
+    }
+
+    invariant every number in seen {
+      number < next_ticket and count_in(tickets[..at], Label { number, recipe: none }) == 1
+    }
+
+    prove count_in(tickets, Label { number: held.number, recipe: none })
+      > count_in(tickets[..at], Label { number: held.number, recipe: none })
+    if held.number >= next_ticket {
+      fail error.other("ticket #{held.number} hasn't been issued yet")
+    }
+
+    if seen.has(held.number) { fail error.other("ticket #{held.number} is there twice") }
+    seen.add(held.number)
+  }
 }
 
 fn Book.position(self, name: Name) -> Size {

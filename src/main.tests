@@ -74,6 +74,29 @@ test "a book that's damaged or older than the tickets stops the terminals" {
   })
 }
 
+test "a book that's valid JSON is still refused if it would share a portion or a number" {
+  in_kitchen(() => {
+    _ = chase("order t1 fries")
+    _ = chase("order t2 fries")
+    _ = cook_all("fryer")
+    whole = read_file("book.json") else panic("an order saves the book")
+    for (damaged, reason) in [
+      (whole.replace(`"number":2`, `"number":1`), "ticket #1 is there twice"),
+      (whole.replace(`"next_ticket":3`, `"next_ticket":2`), "ticket #2 hasn't been issued yet"),
+      (whole.replace(`"next_ticket":3,`, ""), "ticket #1 hasn't been issued yet"),
+    ] {
+      write_file("book.json", damaged)
+      message = refusal("order t3 fries+no-salt")
+      expect message.starts_with("chase: book.json: ") and message.contains(reason)
+    }
+
+    // The refusals removed nothing.
+    write_file("book.json", whole)
+    expect chase("serve t1").contains("#1 fries  done")
+    expect chase("serve t2").contains("#2 fries  done")
+  })
+}
+
 test "whatever fails, an order is taken whole or not at all" {
   in_kitchen(() => check_all_or_nothing("order t4 steak-frites", reads: ["show"]))
 }

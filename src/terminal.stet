@@ -22,6 +22,8 @@ pub unique type Turn {
 fn book_file(kitchen: Path) -> Path { "{kitchen}/book.json" }
 
 pub fn Turn.begin(kitchen: Path, offered: Menu) -> Turn {
+  claim if succeeds { result.book.is_sound() }
+
   lock = io.lock("{kitchen}/")
 
   // If a station can't have a folder, that has to show before an order needs it.
@@ -31,7 +33,7 @@ pub fn Turn.begin(kitchen: Path, offered: Menu) -> Turn {
     json.encode(Book.new()).into_bytes()
   }
 
-  loaded = json.decode_saved<Book>(saved) catch e { fail error.other("book.json: {e}") }
+  loaded = Book.decode(saved) catch e { fail error.other("book.json: {e}") }
 
   // Whoever saved the book may have died before that was durable.
   io.sync(kitchen)
@@ -53,6 +55,8 @@ pub fn Turn.begin(kitchen: Path, offered: Menu) -> Turn {
 
 // Accepts the changes that were made to the book, and then has the kitchen follow them.
 pub fn Turn.accept(edit self) {
+  proved require @book.is_sound()
+
   {
     @save()
     @settle()
@@ -62,6 +66,9 @@ pub fn Turn.accept(edit self) {
 }
 
 fn Turn.settle(edit self) {
+  proved require @book.is_sound()
+  claim if succeeds { @book.is_sound() }
+
   new_tickets = @book.settle(@now, @spare_life, held => {
     Rail.of(@kitchen, held.recipe.station).withdraw(held.number)
   })
@@ -76,6 +83,8 @@ fn Turn.settle(edit self) {
 }
 
 fn Turn.save(edit self) {
+  proved require @book.is_sound()
+
   contents = json.encode(@book).into_bytes()
   if contents == @saved { return }
   io.save(book_file(@kitchen), contents)

@@ -9,6 +9,8 @@ import ./terminal { Turn }
 // What a turn finds to catch up on isn't part of its command's answer, so it goes to standard
 // error. That turn is given up first, since a stopped screen would otherwise stop every terminal.
 fn begin(kitchen: Path, offered: Menu) -> Turn {
+  claim if succeeds { result.book.is_sound() }
+
   loop {
     var turn = Turn.begin(kitchen, offered)
     news = turn.book.take_news()
