@@ -300,10 +300,22 @@ pub fn Book.settle<E>(
 
   claim if succeeds { has_counted_waste(self, old self) }
 
+  claim if succeeds { tells_the_truth(@news, old @news) }
+  claim if succeeds {
+    @dropped.is_empty() and every leftover in old @dropped { is_answered(leftover, @news) }
+  }
+
+  claim if succeeds { keeps_uncaught_tickets(@orders, old @orders) }
+
   @chase(withdraw)
   @bin_stale_spares(now, spare_life)
   @reuse(withdraw)
   @order_remainder()
+}
+
+// A claim can't name a callback's calls, so they all go through here.
+fn try_withdraw<E>(held: Ticket, withdraw: fn(Ticket) -> Sighting fails E) -> Sighting {
+  withdraw(held)
 }
 
 // Tries to withdraw each dropped ticket. Only that attempt decides its fate, and never the progress
@@ -312,13 +324,21 @@ fn Book.chase<E>(edit self, withdraw: fn(Ticket) -> Sighting fails E) {
   claim @orders == old @orders and has_counted_waste(self, old self)
   claim if succeeds { has_same_tickets(self, old self) }
 
+  claim tells_the_truth(@news, old @news)
+  claim if succeeds {
+    @dropped.is_empty() and every leftover in old @dropped { is_answered(leftover, @news) }
+  }
+
   dropped = replace(edit @dropped, [])
   for at, leftover in dropped {
     invariant every label: Label {
       @count(label) + count_left(dropped[at..], label) == (old self).count(label)
     }
 
-    match withdraw(leftover.ticket) {
+    invariant tells_the_truth(@news, old @news)
+    invariant every chased in dropped[..at] { is_answered(chased, @news) }
+
+    match try_withdraw(leftover.ticket, withdraw) {
       :withdrawn => @tell(leftover, :caught)
       :lost => @tell(leftover, :lost)
       :found(progress) => {
@@ -336,6 +356,7 @@ fn Book.bin_stale_spares(edit self, now: Moment, life: Duration) {
   }
 
   claim has_same_tickets(self, old self)
+  claim adds_no_verdict(@news, old @news)
 
   spares = replace(edit @spares, [])
   for at, spare in spares {
@@ -370,19 +391,62 @@ fn Book.reuse<E>(edit self, withdraw: fn(Ticket) -> Sighting fails E) {
 
   claim has_counted_waste(self, old self)
 
+  claim tells_the_truth(@news, old @news)
+  claim keeps_uncaught_tickets(@orders, old @orders)
+
   @spares.sort_by(spare => spare.ticket.rank())
-  edit_parts(edit @orders, (name, edit part) => {
-    invariant has_same_tickets(self, old self)
+  for place in places(@orders) {
+    invariant has_same_tickets(self, old self) and tells_the_truth(@news, old @news)
+    invariant keeps_uncaught_tickets(@orders, old @orders)
 
-    if part.ticket is some(held) and held.is_started() { return }
-    at = @spares.find_where(spare => part.accepts(spare.ticket)) else return
-    if part.ticket is some(held) { note(name, edit part, withdraw(held), edit @news) }
-    if part.ticket is not none { return }
+    edit order = @orders[place.order]
+    edit part = order.dishes[place.dish].parts[place.part]
+    offer_spare(order.name, edit part, edit @spares, edit @news, withdraw)
+  }
+}
 
-    spare = @spares.remove(at)
-    @news.push(Event { order: name, ticket: spare.ticket, outcome: :reused(spare.order) })
-    part.fill(spare.ticket)
-  })
+fn offer_spare<E>(
+  name: Name,
+  edit part: Part,
+  edit spares: List<Leftover>,
+  edit news: List<Event>,
+  withdraw: fn(Ticket) -> Sighting fails E,
+) {
+  claim every label: Label {
+    part.count(label) + count_left(spares, label) + count_closed(news, label)
+      == (old part).count(label) + count_left(old spares, label) + count_closed(old news, label)
+  }
+
+  claim count_binned(news) == count_binned(old news)
+  claim tells_the_truth(news, old news)
+  claim part.recipe == old part.recipe
+    and if old part.ticket is some(held) { is_kept_or_caught(held, part) }
+
+  if part.ticket is some(held) and held.is_started() { return }
+  at = spares.find_where(spare => part.accepts(spare.ticket)) else return
+  if part.ticket is some(held) {
+    note(name, edit part, try_withdraw(held, withdraw), edit news)
+  }
+
+  if part.ticket is not none { return }
+
+  spare = spares.remove(at)
+  news.push(Event { order: name, ticket: spare.ticket, outcome: :reused(spare.order) })
+  part.fill(spare.ticket)
+}
+
+// Where a part is in the orders.
+data Place { order: Size, dish: Size, part: Size }
+
+fn places(orders: [Order]) -> List<Place> {
+  var all = List<Place>()
+  for i, order in orders {
+    for j, dish in order.dishes {
+      for k in 0..dish.parts.size { all.push(Place { order: i, dish: j, part: k }) }
+    }
+  }
+
+  all
 }
 
 // Gives a new ticket to each part that has none, and returns those tickets.
@@ -397,6 +461,9 @@ fn Book.order_remainder(edit self) -> List<Ticket> {
   claim every i, new in result { new.number == old @next_ticket + i }
 
   claim has_counted_waste(self, old self)
+
+  claim adds_no_verdict(@news, old @news)
+  claim keeps_tickets(@orders, old @orders)
 
   var issued = List<Ticket>()
   for edit order in @orders {
@@ -461,4 +528,72 @@ spec fn has_same_tickets(book: Book, earlier: Book) -> Bool {
 // The waste has grown by one for each portion that was binned since.
 spec fn has_counted_waste(book: Book, earlier: Book) -> Bool {
   book.wasted() - earlier.wasted() == count_binned(book.news) - count_binned(earlier.news)
+}
+
+spec fn verdict(sighting: Sighting) -> Outcome {
+  match sighting {
+    :withdrawn => :caught
+    :found(_) => :too_late
+    :lost => :lost
+  }
+}
+
+spec fn is_verdict(event: Event) -> Bool { event.outcome is :caught | :too_late | :lost }
+
+// The news says what came of withdrawing this ticket.
+spec fn is_answered(leftover: Leftover, news: [Event]) -> Bool {
+  any event in news {
+    event.order == leftover.order and event.ticket == leftover.ticket and is_true(event)
+  }
+}
+
+spec fn is_true(event: Event) -> Bool {
+  any try_withdraw(held, _) returned sighting {
+    held == event.ticket and verdict(sighting) == event.outcome
+  }
+}
+
+// Each new verdict is what came of withdrawing that ticket, and no withdrawal that won is left out.
+spec fn tells_the_truth(news: [Event], earlier: [Event]) -> Bool {
+  earlier.is_prefix_of(news)
+    and (every i in earlier.size..news.size {
+      if is_verdict(news[i]) { is_true(news[i]) }
+    })
+    and every try_withdraw(held, _) returned sighting {
+      if sighting is :withdrawn {
+        any event in news { event.ticket == held and event.outcome is :caught }
+      }
+    }
+}
+
+spec fn adds_no_verdict(news: [Event], earlier: [Event]) -> Bool {
+  earlier.is_prefix_of(news) and every i in earlier.size..news.size { not is_verdict(news[i]) }
+}
+
+spec fn keeps_uncaught_tickets(orders: [Order], earlier: [Order]) -> Bool {
+  same_dishes(orders, earlier) and every i, order in earlier {
+    every j, dish in order.dishes {
+      every k, part in dish.parts {
+        if part.ticket is some(held) { is_kept_or_caught(held, orders[i].dishes[j].parts[k]) }
+      }
+    }
+  }
+}
+
+spec fn is_kept_or_caught(held: Ticket, part: Part) -> Bool {
+  part.ticket == held
+    or (held.progress is :waiting and part.ticket is some(kept) and kept.is_same(held))
+    or (held.progress is :waiting and was_stopped(held))
+}
+
+spec fn was_stopped(held: Ticket) -> Bool {
+  any try_withdraw(tried, _) returned sighting { tried.is_same(held) and sighting is not :found(_) }
+}
+
+spec fn keeps_tickets(orders: [Order], earlier: [Order]) -> Bool {
+  same_dishes(orders, earlier) and every i, order in earlier {
+    every j, dish in order.dishes {
+      every k, part in dish.parts { part.ticket is none or orders[i].dishes[j].parts[k] == part }
+    }
+  }
 }

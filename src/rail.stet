@@ -110,11 +110,24 @@ pub fn Rail.withdraw(self, number: Int) -> Sighting {
   // The ticket is caught or it's started, and a winning rename is never reported as too late.
   claim if succeeds { result is not :found(:waiting) }
   claim if succeeds and (Rail.move returned true) { result is :withdrawn }
+  claim before Rail.move(at, moved, from, to) {
+    identical(at, self) and moved == number and from is :waiting and to is :withdrawn
+  }
+
+  // Any other answer is what was found after the rename had failed.
+  claim if succeeds and not (Rail.move returned true) { is_located(self, number, result) }
+  claim before Rail.locate(_, _) { last Rail.move returned false }
 
   loop {
     if @move(number, :waiting, :withdrawn) { return :withdrawn }
     sighting = @locate(number)
     if sighting is not :found(:waiting) { return sighting }
+  }
+}
+
+pub spec fn is_located(at: Rail, number: Int, sighting: Sighting) -> Bool {
+  any Rail.locate(searched, sought) returned found {
+    identical(searched, at) and sought == number and found == sighting
   }
 }
 

@@ -21,6 +21,10 @@ pub fn events(news: [Event]) -> Text {
 }
 
 fn event_row(event: Event) -> List<Text> {
+  claim result.size == 3 and result[1] == event.ticket.title()
+  claim (result[0] == "caught") == (event.outcome is :caught)
+  claim (result[0] == "too late") == (event.outcome is :too_late)
+
   title = event.ticket.title()
   match event.outcome {
     :ordered => ["ordered", title, "for {event.order}"]

@@ -9,6 +9,7 @@ import json
 import ./book { Book }
 import ./menu { Menu }
 import ./rail { Rail }
+import ./ticket { Sighting, Ticket }
 
 pub unique type Turn {
   kitchen: Path,
@@ -68,6 +69,9 @@ pub fn Turn.accept(edit self) {
 fn Turn.settle(edit self) {
   proved require @book.is_sound()
   claim if succeeds { @book.is_sound() }
+  claim every held: Ticket, sighting: Sighting {
+    not (book.try_withdraw(held, _) returned sighting) or is_outcome(old @kitchen, held, sighting)
+  }
 
   new_tickets = @book.settle(@now, @spare_life, held => {
     Rail.of(@kitchen, held.recipe.station).withdraw(held.number)
@@ -109,5 +113,13 @@ fn Turn.tidy_rails(self) {
 
     // Otherwise a power cut could hide a new ticket from its station until the next turn.
     each_rail.sync()
+  }
+}
+
+spec fn is_outcome(kitchen: Path, held: Ticket, sighting: Sighting) -> Bool {
+  any Rail.withdraw(at, number) returned outcome {
+    identical(at, Rail.of(kitchen, held.recipe.station))
+      and number == held.number
+      and outcome == sighting
   }
 }

@@ -49,3 +49,8 @@ pub spec fn Ticket.count(self, label: Label) -> Int {
 pub spec fn count_in(tickets: [Ticket], label: Label) -> Int {
   tickets.sum(held => held.count(label))
 }
+
+// Whether it's the same ticket, however far along.
+pub spec fn Ticket.is_same(self, other: Ticket) -> Bool {
+  @number == other.number and @recipe == other.recipe
+}
