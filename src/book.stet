@@ -213,12 +213,30 @@ spec fn has_every_ticket(order: Order) -> Bool {
   }
 }
 
-fn edit_parts<E>(edit orders: List<Order>, change: fn(Name, edit Part) fails E) {
-  for edit order in orders {
-    for edit dish in order.dishes {
-      for edit part in dish.parts { change(order.name, edit part) }
+// Where a part is in the orders.
+data Place { order: Size, dish: Size, part: Size }
+
+fn places(orders: [Order]) -> List<Place> {
+  claim every place: Place {
+    if ticket_at(orders, place) is not none { result.has(place) }
+  }
+
+  var all = List<Place>()
+  for i, order in orders {
+    invariant is_listed_before(orders, all, i, 0, 0)
+
+    for j, dish in order.dishes {
+      invariant is_listed_before(orders, all, i, j, 0)
+
+      for k in 0..dish.parts.size {
+        invariant is_listed_before(orders, all, i, j, k)
+
+        all.push(Place { order: i, dish: j, part: k })
+      }
     }
   }
+
+  all
 }
 
 // Notes where a part's ticket was seen. One that will never be cooked leaves the part empty.
@@ -238,6 +256,9 @@ fn note(name: Name, edit part: Part, sighting: Sighting, edit news: List<Event>)
   part.clear()
 }
 
+// A claim can't name a callback's calls, so they all go through here.
+fn look_for<E>(held: Ticket, locate: fn(Ticket) -> Sighting fails E) -> Sighting { locate(held) }
+
 // Catches up with what the stations have done.
 pub fn Book.observe<E>(edit self, locate: fn(Ticket) -> Sighting fails E) {
   claim same_dishes(@orders, old @orders)
@@ -247,11 +268,59 @@ pub fn Book.observe<E>(edit self, locate: fn(Ticket) -> Sighting fails E) {
     @wasted() + @spares.size == (old self).wasted() + old @spares.size
   }
 
-  edit_parts(edit @orders, (name, edit part) => {
-    invariant has_same_tickets(self, old self)
+  claim if succeeds {
+    every held: Ticket {
+      if @keeps(held) { was_seen(held) }
+    }
+  }
 
-    if part.ticket is some(held) { note(name, edit part, locate(held), edit @news) }
-  })
+  claim if succeeds { tells_what_is_missing(@news, old @news) }
+
+  @observe_orders(locate)
+  prove every i, order in @orders {
+    every j, dish in order.dishes {
+      every k, part in dish.parts {
+        ticket_at(@orders, Place { order: i, dish: j, part: k }) == part.ticket
+      }
+    }
+  }
+
+  @observe_spares(locate)
+}
+
+fn Book.observe_orders<E>(edit self, locate: fn(Ticket) -> Sighting fails E) {
+  claim same_dishes(@orders, old @orders) and has_same_tickets(self, old self)
+  claim tells_what_is_missing(@news, old @news)
+  claim if succeeds {
+    every place: Place {
+      if ticket_at(@orders, place) is some(held) { was_seen(held) }
+    }
+  }
+
+  parts = places(@orders)
+  for at, place in parts {
+    invariant has_same_tickets(self, old self) and same_dishes(@orders, old @orders)
+    invariant tells_what_is_missing(@news, old @news)
+    invariant every other: Place {
+      if ticket_at(@orders, other) is some(held) { was_seen(held) or parts[at..].has(other) }
+    }
+
+    edit order = @orders[place.order]
+    edit part = order.dishes[place.dish].parts[place.part]
+    if part.ticket is some(held) {
+      note(order.name, edit part, look_for(held, locate), edit @news)
+    }
+  }
+}
+
+fn Book.observe_spares<E>(edit self, locate: fn(Ticket) -> Sighting fails E) {
+  claim if succeeds { has_same_tickets(self, old self) }
+  claim if succeeds {
+    @wasted() + @spares.size == (old self).wasted() + old @spares.size
+  }
+
+  claim tells_what_is_missing(@news, old @news)
+  claim every spare in @spares { was_seen(spare.ticket) }
 
   spares = replace(edit @spares, [])
   for at, spare in spares {
@@ -259,7 +328,7 @@ pub fn Book.observe<E>(edit self, locate: fn(Ticket) -> Sighting fails E) {
       @count(label) + count_left(spares[at..], label) == (old self).count(label)
     }
 
-    if locate(spare.ticket) is :found(progress) {
+    if look_for(spare.ticket, locate) is :found(progress) {
       @keep_as_spare(spare, progress)
     } else {
       @write_off(spare, :lost)
@@ -307,6 +376,8 @@ pub fn Book.settle<E>(
 
   claim if succeeds { keeps_uncaught_tickets(@orders, old @orders) }
 
+  claim if succeeds { has_only_seen_progress(self, old self) }
+
   @chase(withdraw)
   @bin_stale_spares(now, spare_life)
   @reuse(withdraw)
@@ -329,13 +400,15 @@ fn Book.chase<E>(edit self, withdraw: fn(Ticket) -> Sighting fails E) {
     @dropped.is_empty() and every leftover in old @dropped { is_answered(leftover, @news) }
   }
 
+  claim has_only_seen_progress(self, old self)
+
   dropped = replace(edit @dropped, [])
   for at, leftover in dropped {
     invariant every label: Label {
       @count(label) + count_left(dropped[at..], label) == (old self).count(label)
     }
 
-    invariant tells_the_truth(@news, old @news)
+    invariant tells_the_truth(@news, old @news) and has_only_seen_progress(self, old self)
     invariant every chased in dropped[..at] { is_answered(chased, @news) }
 
     match try_withdraw(leftover.ticket, withdraw) {
@@ -357,6 +430,7 @@ fn Book.bin_stale_spares(edit self, now: Moment, life: Duration) {
 
   claim has_same_tickets(self, old self)
   claim adds_no_verdict(@news, old @news)
+  claim every spare in @spares { (old @spares).has(spare) }
 
   spares = replace(edit @spares, [])
   for at, spare in spares {
@@ -394,10 +468,13 @@ fn Book.reuse<E>(edit self, withdraw: fn(Ticket) -> Sighting fails E) {
   claim tells_the_truth(@news, old @news)
   claim keeps_uncaught_tickets(@orders, old @orders)
 
+  claim has_only_seen_progress(self, old self)
+
   @spares.sort_by(spare => spare.ticket.rank())
   for place in places(@orders) {
     invariant has_same_tickets(self, old self) and tells_the_truth(@news, old @news)
     invariant keeps_uncaught_tickets(@orders, old @orders)
+      and has_only_seen_progress(self, old self)
 
     edit order = @orders[place.order]
     edit part = order.dishes[place.dish].parts[place.part]
@@ -418,6 +495,11 @@ fn offer_spare<E>(
   }
 
   claim count_binned(news) == count_binned(old news)
+  claim every spare in spares { (old spares).has(spare) }
+  claim if part.ticket is some(held) {
+    old part.ticket == held or was_outrun(held) or any spare in old spares { spare.ticket == held }
+  }
+
   claim tells_the_truth(news, old news)
   claim part.recipe == old part.recipe
     and if old part.ticket is some(held) { is_kept_or_caught(held, part) }
@@ -435,20 +517,6 @@ fn offer_spare<E>(
   part.fill(spare.ticket)
 }
 
-// Where a part is in the orders.
-data Place { order: Size, dish: Size, part: Size }
-
-fn places(orders: [Order]) -> List<Place> {
-  var all = List<Place>()
-  for i, order in orders {
-    for j, dish in order.dishes {
-      for k in 0..dish.parts.size { all.push(Place { order: i, dish: j, part: k }) }
-    }
-  }
-
-  all
-}
-
 // Gives a new ticket to each part that has none, and returns those tickets.
 fn Book.order_remainder(edit self) -> List<Ticket> {
   claim every order in @orders { has_every_ticket(order) }
@@ -464,6 +532,10 @@ fn Book.order_remainder(edit self) -> List<Ticket> {
 
   claim adds_no_verdict(@news, old @news)
   claim keeps_tickets(@orders, old @orders)
+
+  claim every held: Ticket {
+    if @keeps(held) { (old self).keeps(held) or held.progress is :waiting }
+  }
 
   var issued = List<Ticket>()
   for edit order in @orders {
@@ -596,4 +668,55 @@ spec fn keeps_tickets(orders: [Order], earlier: [Order]) -> Bool {
       every k, part in dish.parts { part.ticket is none or orders[i].dishes[j].parts[k] == part }
     }
   }
+}
+
+spec fn ticket_at(orders: [Order], place: Place) -> Ticket? {
+  (try (try (try orders.get(place.order)).dishes.get(place.dish)).parts.get(place.part)).ticket
+}
+
+// Whether an order has this very ticket, with this progress, or it's a spare.
+pub spec fn Book.keeps(self, held: Ticket) -> Bool {
+  (any order in @orders { order.holds(held) }) or any spare in @spares { spare.ticket == held }
+}
+
+spec fn was_seen(held: Ticket) -> Bool {
+  any look_for(sought, _) returned sighting {
+    sought.is_same(held) and sighting == :found(held.progress)
+  }
+}
+
+spec fn is_missing(event: Event) -> Bool {
+  any look_for(sought, _) returned sighting {
+    sought == event.ticket
+      and ((event.outcome is :caught and sighting is :withdrawn)
+        or (event.outcome is :lost and sighting is not :found(_)))
+  }
+}
+
+spec fn is_listed_before(orders: [Order], all: [Place], i: Int, j: Int, k: Int) -> Bool {
+  every place: Place {
+    if ticket_at(orders, place) is not none
+        and (place.order < i
+          or (place.order == i and (place.dish < j or (place.dish == j and place.part < k)))) {
+      all.has(place)
+    }
+  }
+}
+
+spec fn was_outrun(held: Ticket) -> Bool {
+  any try_withdraw(tried, _) returned sighting {
+    tried.is_same(held) and sighting == :found(held.progress)
+  }
+}
+
+spec fn has_only_seen_progress(book: Book, earlier: Book) -> Bool {
+  every held: Ticket {
+    if book.keeps(held) {
+      earlier.keeps(held) or was_outrun(held) or held.progress is :waiting
+    }
+  }
+}
+
+spec fn tells_what_is_missing(news: [Event], earlier: [Event]) -> Bool {
+  earlier.is_prefix_of(news) and every i in earlier.size..news.size { is_missing(news[i]) }
 }

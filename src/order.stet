@@ -122,3 +122,9 @@ pub spec fn Dish.count(self, label: Label) -> Int { @parts.sum(part => part.coun
 pub spec fn Part.count(self, label: Label) -> Int {
   if @ticket is some(held) { held.count(label) } else { 0 }
 }
+
+pub spec fn Order.holds(self, held: Ticket) -> Bool {
+  any dish in @dishes {
+    any part in dish.parts { part.ticket == held }
+  }
+}
