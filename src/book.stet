@@ -120,7 +120,7 @@ pub fn Book.open(edit self, name: Name, requests: [Request]) -> Bool {
   }
 
   claim if (old @orders).any(order => order.name == name) { @orders == old @orders }
-  claim has_same_tickets(self, old self)
+  claim has_same_tickets(self, old self) and keeps_no_other(self, old self)
 
   if @orders.first_where(order => order.name == name) is some(existing) {
     if not existing.asks_for(requests) { fail Refusal.already_open(name) }
@@ -143,7 +143,7 @@ pub fn Book.amend(edit self, name: Name, requests: [Request], seen: Int?) -> Boo
     (old @orders)[i].name == name or @orders[i] == (old @orders)[i]
   }
 
-  claim has_same_tickets(self, old self)
+  claim has_same_tickets(self, old self) and keeps_no_other(self, old self)
 
   at = @position(name)
   edit order = @orders[at]
@@ -157,7 +157,10 @@ pub fn Book.amend(edit self, name: Name, requests: [Request], seen: Int?) -> Boo
 }
 
 pub fn Book.cancel(edit self, name: Name) {
-  claim has_same_tickets(self, old self)
+  claim has_same_tickets(self, old self) and keeps_no_other(self, old self)
+  claim if succeeds {
+    any at, order in old @orders { order.name == name and @orders == (old @orders).without(at) }
+  }
 
   canceled = @orders.remove(@position(name))
   @drop(name, canceled.tickets())
@@ -354,6 +357,8 @@ pub fn Book.settle<E>(
   claim if succeeds { keeps_uncaught_tickets(@orders, old @orders) }
   claim if succeeds { has_only_seen_progress(self, old self) }
 
+  claim before Book.reuse(book, _) { has_fresh_spares(book, now, spare_life) }
+
   @chase(withdraw)
   @bin_stale_spares(now, spare_life)
   @reuse(withdraw)
@@ -399,10 +404,7 @@ fn Book.chase<E>(edit self, withdraw: fn(Ticket) -> Sighting fails E) {
 
 fn Book.bin_stale_spares(edit self, now: Moment, life: Duration) {
   claim has_counted_waste(self, old self)
-  claim every spare in @spares {
-    if spare.ticket.progress is :done(since) { now - since < life }
-  }
-
+  claim has_fresh_spares(self, now, life)
   claim has_same_tickets(self, old self)
   claim adds_no_verdict(@news, old @news)
   claim every spare in @spares { (old @spares).has(spare) }

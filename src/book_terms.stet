@@ -81,6 +81,8 @@ spec fn has_counted_waste(book: Book, earlier: Book) -> Bool {
 
 // ---- What came of the withdrawals
 
+pub spec fn Book.unread(self) -> [Event] { @news }
+
 spec fn verdict(sighting: Sighting) -> Outcome {
   match sighting {
     :withdrawn => :caught
@@ -92,7 +94,7 @@ spec fn verdict(sighting: Sighting) -> Outcome {
 spec fn is_verdict(event: Event) -> Bool { event.outcome is :caught | :too_late | :lost }
 
 // A withdrawal of that very ticket ended as the event says.
-spec fn is_true(event: Event) -> Bool {
+pub spec fn is_true(event: Event) -> Bool {
   any try_withdraw(held, _) returned sighting {
     held == event.ticket and verdict(sighting) == event.outcome
   }
@@ -150,13 +152,26 @@ pub spec fn Book.keeps(self, held: Ticket) -> Bool {
   (any order in @orders { order.holds(held) }) or any spare in @spares { spare.ticket == held }
 }
 
+// No ticket's progress was touched.
+spec fn keeps_no_other(book: Book, earlier: Book) -> Bool {
+  every held: Ticket {
+    if book.keeps(held) { earlier.keeps(held) }
+  }
+}
+
+spec fn has_fresh_spares(book: Book, now: Moment, life: Duration) -> Bool {
+  every spare in book.spares {
+    if spare.ticket.progress is :done(since) { now - since < life }
+  }
+}
+
 spec fn was_seen(held: Ticket) -> Bool {
   any look_for(sought, _) returned sighting {
     sought.is_same(held) and sighting == :found(held.progress)
   }
 }
 
-spec fn was_outrun(held: Ticket) -> Bool {
+pub spec fn was_outrun(held: Ticket) -> Bool {
   any try_withdraw(tried, _) returned sighting {
     tried.is_same(held) and sighting == :found(held.progress)
   }

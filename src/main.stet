@@ -7,6 +7,8 @@ import ./menu
 import ./rail { Rail }
 import ./report
 import ./station
+import ./terminal { has_true_progress, is_true_news }
+import ./ticket { Ticket }
 import ./waiter
 
 // `Rail.move` is the only way that a ticket gets renamed.
@@ -49,6 +51,23 @@ Amend is cli.Cli
 type Dishes = List<Text> where it.size > 0
 
 fn run(kitchen: Path, command: Command) {
+  // What any command tells a waiter is what the rails said of that very ticket.
+  claim before report.events(news) {
+    every event in news { is_true_news(event) }
+  }
+
+  claim before report.plates(shown) {
+    every held: Ticket {
+      if shown.holds(held) { has_true_progress(held) }
+    }
+  }
+
+  claim before report.served(shown) {
+    every dish in shown.dishes {
+      every part in dish.parts { part.ticket is some(held) and held.progress is :done(_) }
+    }
+  }
+
   offered = menu.load(kitchen)
   answer = match command {
     :menu => report.dishes(offered)

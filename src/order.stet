@@ -51,6 +51,7 @@ pub spec fn is_finished_as_asked(part: Part) -> Bool {
 }
 
 fn Dish.new(request: Request) -> Dish {
+  claim every part in result.parts { part.ticket is none }
   claim every label: Label { result.count(label) == 0 }
 
   Dish { title: request.title, parts: request.recipes.map(recipe => Part { recipe, ticket: none }) }
@@ -79,6 +80,8 @@ pub fn Order.new(name: Name, requests: [Request]) -> Order {
   claim result.name == name and is_order_for(result, requests)
   claim every label: Label { result.count(label) == 0 }
 
+  claim every held: Ticket { not result.holds(held) }
+
   Order { name, revision: 1, dishes: requests.map(request => Dish.new(request)) }
 }
 
@@ -89,10 +92,24 @@ pub fn Order.amend(edit self, requests: [Request]) -> List<Ticket> {
     @count(label) + count_in(result, label) == (old self).count(label)
   }
 
+  claim every held: Ticket {
+    if @holds(held) { (old self).holds(held) }
+  }
+
   var unused = @tickets().sorted_by(held => held.rank())
   @dishes = requests.map(request => Dish.new(request))
   for edit dish in @dishes {
+    invariant every held in unused { (old self).holds(held) }
+    invariant every held: Ticket {
+      if @holds(held) { (old self).holds(held) }
+    }
+
     for edit part in dish.parts {
+      invariant every held in unused { (old self).holds(held) }
+      invariant every held: Ticket {
+        if @holds(held) { (old self).holds(held) }
+      }
+
       if unused.find_where(held => part.accepts(held)) is some(at) { part.fill(unused.remove(at)) }
     }
   }
@@ -111,6 +128,8 @@ pub fn Order.is_ready(self) -> Bool { @dishes.all(dish => dish.is_ready()) }
 
 pub fn Order.tickets(self) -> List<Ticket> {
   claim every label: Label { count_in(result, label) == @count(label) }
+
+  claim every held in result { @holds(held) }
 
   @dishes.flat_map(dish => dish.parts.filter_map(part => part.ticket))
 }

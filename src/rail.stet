@@ -67,6 +67,11 @@ fn parse_name(name: Str) -> Entry? {
   if file_name(entry.number, entry.stage) == name { entry } else { none }
 }
 
+// No two tickets or stages share a name.
+pub proof fn name_reads_back(number: Int, stage: Stage) {
+  claim parse_name(file_name(number, stage)) == Entry { number, stage }
+}
+
 // Returns the tickets, oldest first. It may miss one that's being renamed, which `locate` doesn't.
 pub fn Rail.list(self) -> List<Entry> {
   io.list_names(@folder).filter_map(name => parse_name(name)).sorted_by(entry => entry.number)
@@ -99,6 +104,24 @@ pub fn Rail.sync(self) { io.sync(@folder) }
 // Looks under each name in the order that a ticket goes through them, so it can't slip past. A
 // rename sets the file's change time, which therefore says when the stage began.
 pub fn Rail.locate(self, number: Int) -> Sighting {
+  claim before Rail.entered(at, sought, stage) {
+    identical(at, self) and sought == number and every earlier: Stage {
+      if Int(Stage.waiting) <= Int(earlier) < Int(stage) {
+        Rail.entered(_, _, earlier) returned none
+      }
+    }
+  }
+
+  claim if succeeds {
+    match result {
+      :found(:waiting) => Rail.entered(_, _, :waiting) returned some(_)
+      :found(:cooking(since)) => Rail.entered(_, _, :cooking) returned some(since)
+      :found(:done(since)) => Rail.entered(_, _, :done) returned some(since)
+      :withdrawn => Rail.entered(_, _, :withdrawn) returned some(_)
+      :lost => Rail.entered(_, _, :withdrawn) returned none
+    }
+  }
+
   if @entered(number, :waiting) is not none { return :found(:waiting) }
   if @entered(number, :cooking) is some(since) { return :found(:cooking(since)) }
   if @entered(number, :done) is some(since) { return :found(:done(since)) }
@@ -132,6 +155,9 @@ pub spec fn is_located(at: Rail, number: Int, sighting: Sighting) -> Bool {
 }
 
 fn Rail.entered(self, number: Int, stage: Stage) -> Moment? {
+  claim before file_details.metadata(path, _) { identical(path, @file(number, stage)) }
+  claim if succeeds { (result is none) == (file_details.metadata returned none) }
+
   (try file_details.metadata(@file(number, stage), follow: false)).changed.moment()
 }
 

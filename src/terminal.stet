@@ -6,7 +6,7 @@
 import error
 import io
 import json
-import ./book { Book }
+import ./book { Book, Event }
 import ./menu { Menu }
 import ./rail { Rail }
 import ./ticket { Sighting, Ticket }
@@ -24,6 +24,8 @@ fn book_file(kitchen: Path) -> Path { "{kitchen}/book.json" }
 
 pub fn Turn.begin(kitchen: Path, offered: Menu) -> Turn {
   claim if succeeds { result.book.is_sound() }
+
+  claim if succeeds { agrees_with_rails(result.book) }
 
   lock = io.lock("{kitchen}/")
 
@@ -49,7 +51,7 @@ pub fn Turn.begin(kitchen: Path, offered: Menu) -> Turn {
   }
 
   turn.tidy_rails()
-  turn.book.observe(held => Rail.of(kitchen, held.recipe.station).locate(held.number))
+  turn.observe()
   turn.settle()
   turn
 }
@@ -57,6 +59,7 @@ pub fn Turn.begin(kitchen: Path, offered: Menu) -> Turn {
 // Accepts the changes that were made to the book, and then has the kitchen follow them.
 pub fn Turn.accept(edit self) {
   proved require @book.is_sound()
+  claim if succeeds { follows_rails(@book, old @book) }
 
   {
     @save()
@@ -66,16 +69,40 @@ pub fn Turn.accept(edit self) {
   }
 }
 
+fn Turn.observe(edit self) {
+  claim if succeeds and (old @book).is_sound() { @book.is_sound() }
+  claim if succeeds and (old @book).unread().is_empty() { agrees_with_rails(@book) }
+
+  @book.observe(held => Rail.of(@kitchen, held.recipe.station).locate(held.number))
+  prove not any book.look_for(held, _) returned sighting { not was_sighted(held, sighting) }
+}
+
 fn Turn.settle(edit self) {
   proved require @book.is_sound()
   claim if succeeds { @book.is_sound() }
-  claim every held: Ticket, sighting: Sighting {
-    not (book.try_withdraw(held, _) returned sighting) or is_outcome(old @kitchen, held, sighting)
-  }
+  claim if succeeds { follows_rails(@book, old @book) }
 
   new_tickets = @book.settle(@now, @spare_life, held => {
     Rail.of(@kitchen, held.recipe.station).withdraw(held.number)
   })
+
+  prove every book.try_withdraw(held, _) returned sighting {
+    sighting is not :found(:waiting) and was_tried(held, sighting)
+  }
+
+  prove every held: Ticket {
+    if book.was_outrun(held) { has_true_progress(held) }
+  }
+
+  prove every event: Event {
+    if book.is_true(event) { is_true_news(event) }
+  }
+
+  prove every held: Ticket {
+    if @book.keeps(held) { (old @book).keeps(held) or has_true_progress(held) }
+  }
+
+  prove every event in @book.unread() { (old @book).unread().has(event) or is_true_news(event) }
 
   rail.write_drafts(@kitchen, new_tickets)
 
@@ -116,10 +143,44 @@ fn Turn.tidy_rails(self) {
   }
 }
 
-spec fn is_outcome(kitchen: Path, held: Ticket, sighting: Sighting) -> Bool {
-  any Rail.withdraw(at, number) returned outcome {
-    identical(at, Rail.of(kitchen, held.recipe.station))
-      and number == held.number
-      and outcome == sighting
+// Withdrawing this ticket from its own station's rail ended that way.
+spec fn was_tried(held: Ticket, sighting: Sighting) -> Bool {
+  any Rail.withdraw(at, number) returned outcome { is_on(held, at, number) and outcome == sighting }
+}
+
+spec fn was_sighted(held: Ticket, sighting: Sighting) -> Bool {
+  was_tried(held, sighting)
+    or any Rail.locate(at, number) returned found { is_on(held, at, number) and found == sighting }
+}
+
+spec fn is_on(held: Ticket, at: Rail, number: Int) -> Bool {
+  at.station == held.recipe.station and number == held.number
+}
+
+// A ticket is only called started or done if its own file was found so.
+pub spec fn has_true_progress(held: Ticket) -> Bool {
+  held.progress is :waiting or was_sighted(held, :found(held.progress))
+}
+
+pub spec fn is_true_news(event: Event) -> Bool {
+  match event.outcome {
+    :caught => was_sighted(event.ticket, :withdrawn)
+    :too_late => any Rail.withdraw(at, number) returned outcome {
+      is_on(event.ticket, at, number) and outcome is :found(:cooking(_) | :done(_))
+    }
+    else => true
   }
+}
+
+// All that's in the book now was there earlier, or else is borne out by the rails.
+spec fn follows_rails(book: Book, earlier: Book) -> Bool {
+  (every held: Ticket {
+    if book.keeps(held) { earlier.keeps(held) or has_true_progress(held) }
+  }) and every event in book.unread() { earlier.unread().has(event) or is_true_news(event) }
+}
+
+pub spec fn agrees_with_rails(book: Book) -> Bool {
+  (every held: Ticket {
+    if book.keeps(held) { has_true_progress(held) }
+  }) and every event in book.unread() { is_true_news(event) }
 }

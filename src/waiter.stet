@@ -1,15 +1,18 @@
 // The waiters' commands. Each returns what to print, so that a slow reader can't hold up the lock.
 import io
+import ./book { Book }
 import ./food { Name }
 import ./forecast { Forecast }
 import ./menu { Menu }
 import ./report
-import ./terminal { Turn }
+import ./terminal { Turn, agrees_with_rails }
 
 // What a turn finds to catch up on isn't part of its command's answer, so it goes to standard
 // error. That turn is given up first, since a stopped screen would otherwise stop every terminal.
 fn begin(kitchen: Path, offered: Menu) -> Turn {
   claim if succeeds { result.book.is_sound() }
+
+  claim if succeeds { agrees_with_rails(result.book) }
 
   loop {
     var turn = Turn.begin(kitchen, offered)
@@ -36,7 +39,15 @@ pub fn order(kitchen: Path, offered: Menu, name: Name, dishes: [Text]) -> Text {
   if is_new { report.events(news) + status } else { unchanged + status }
 }
 
+// The answer begins with all that the change led to.
+spec fn tells_the_news(answer: Str) -> Bool {
+  last Book.take_news returned news
+    and any report.events(told) returned text { told == news and answer.starts_with(text) }
+}
+
 pub fn amend(kitchen: Path, offered: Menu, name: Name, dishes: [Text], seen: Int?) -> Text {
+  claim if succeeds { (Book.amend returned false) or tells_the_news(result) }
+
   requests = dishes.map(dish => offered.split(dish))
   var turn = begin(kitchen, offered)
   minutes_before = forecast(turn, offered).minutes(turn.book.order(name))
@@ -53,6 +64,8 @@ pub fn amend(kitchen: Path, offered: Menu, name: Name, dishes: [Text], seen: Int
 }
 
 pub fn cancel(kitchen: Path, offered: Menu, name: Name) -> Text {
+  claim if succeeds { tells_the_news(result) }
+
   var turn = begin(kitchen, offered)
   turn.book.cancel(name)
   turn.accept()
