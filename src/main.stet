@@ -11,19 +11,24 @@ import ./terminal { has_true_progress, is_true_news }
 import ./ticket { Ticket }
 import ./waiter
 
-// `Rail.move` is the only way that a ticket gets renamed.
+// Each way of changing a file has one function, whose claims say when it may.
 claim never uses files except [
   files.read,
   io.lock,
   io.File.lock,
   io.open_to_write,
   io.make_folders,
-  io.save,
+  terminal.Turn.save,
+  rail.write_drafts,
   io.sync,
   io.sync_all,
-  io.remove,
+  Rail.remove,
   Rail.move,
 ]
+
+claim never uses Rail.remove except [terminal.Turn.tidy_rails]
+claim never uses Rail.withdraw except [terminal.Turn.settle]
+claim never uses rail.write_drafts except [terminal.Turn.settle]
 
 // Takes and amends a restaurant's orders, while its kitchen cooks them.
 data Chase {

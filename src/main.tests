@@ -97,6 +97,32 @@ test "a book that's valid JSON is still refused if it would share a portion or a
   })
 }
 
+test "a draft that a dead terminal left is never cooked, though its number goes to other food" {
+  in_kitchen(() => {
+    _ = chase("show")
+    draft = `{"food":{"component":"fries","modifications":[]},"station":"fryer","seconds":180}`
+    write_file("stations/fryer/1.draft", draft)
+    write_file("stations/fryer/2.draft", draft)
+    expect cook_all("fryer") == ""
+
+    _ = chase("order t4 fries+no-salt salad")
+    expect cook_all("fryer") == "started #1 fries+no-salt\ndone #1 fries+no-salt"
+    expect read_file("stations/fryer/2.draft") is none
+  })
+}
+
+test "a file that only looks like a ticket's isn't cooked, counted as done or removed" {
+  in_kitchen(() => {
+    _ = chase("order t4 fries")
+    strays = ["01.done", "+1.done", "1.done.bak", "02.waiting", "notes"]
+    for name in strays { write_file("stations/fryer/{name}", "x") }
+    expect refusal("serve t4") == "chase: order t4 isn't ready"
+    expect cook_all("fryer") == "started #1 fries\ndone #1 fries"
+    _ = chase("serve t4")
+    for name in strays { expect read_file("stations/fryer/{name}") == "x" }
+  })
+}
+
 test "whatever fails, an order is taken whole or not at all" {
   in_kitchen(() => check_all_or_nothing("order t4 steak-frites", reads: ["show"]))
 }

@@ -99,7 +99,19 @@ pub fn Rail.move(self, number: Int, from: Stage, to: Stage) -> Bool {
   true
 }
 
-pub fn Rail.sync(self) { io.sync(@folder) }
+pub fn Rail.remove(self, entry: Entry) {
+  claim before io.remove(path, _) { identical(path, @file(entry.number, entry.stage)) }
+
+  io.remove(@file(entry.number, entry.stage), durable: false)
+}
+
+pub fn Rail.sync(self) {
+  claim if succeeds {
+    any io.sync(path) returned _ { identical(path, @folder) }
+  }
+
+  io.sync(@folder)
+}
 
 // Looks under each name in the order that a ticket goes through them, so it can't slip past. A
 // rename sets the file's change time, which therefore says when the stage began.
@@ -163,12 +175,38 @@ fn Rail.entered(self, number: Int, stage: Stage) -> Moment? {
 
 // Writes the tickets where no station looks. The rails still need a `sync`.
 pub fn write_drafts(kitchen: Path, tickets: [Ticket]) {
+  claim before write_draft(_, new) { tickets.has(new) }
+  claim if succeeds {
+    last io.sync_all(synced) returned _
+      and synced.size == tickets.size
+      and every i, new in tickets { has_written(new, synced[i]) }
+  }
+
   var files = List<Path>()
-  for new in tickets {
-    file = Rail.create(kitchen, new.recipe.station).file(new.number, :draft)
-    io.save(file, json.encode(new.recipe), durable: false)
-    files.push(file)
+  for at, new in tickets {
+    invariant files.size == at and every i in 0..at { has_written(tickets[i], files[i]) }
+
+    files.push(write_draft(kitchen, new))
   }
 
   io.sync_all(files)
+}
+
+spec fn has_written(new: Ticket, file: Path) -> Bool {
+  any write_draft(_, written) returned path { written == new and identical(path, file) }
+}
+
+// A cook reads nothing but this file, so it has to have the very recipe of its ticket.
+fn write_draft(kitchen: Path, new: Ticket) -> Path {
+  claim io.save.calls.size <= 1
+  claim if succeeds {
+    identical(result, Rail.of(kitchen, new.recipe.station).file(new.number, :draft))
+      and any io.save(path, contents, _) returned _ {
+        identical(path, result) and json.spells(contents, new.recipe)
+      }
+  }
+
+  file = Rail.create(kitchen, new.recipe.station).file(new.number, :draft)
+  io.save(file, json.encode(new.recipe), durable: false)
+  file
 }

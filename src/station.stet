@@ -31,6 +31,16 @@ fn hold(at: Rail, number: Int, stage: Stage) -> Held? {
     held.ticket.number == number and io.File.lock returned _
   }
 
+  // The cook is told the recipe that's in that ticket's file.
+  claim before io.open_to_write(opened, _, _) { identical(opened, at.file(number, stage)) }
+  claim if succeeds and result is some(held) {
+    any io.File.read_all(_) returned read_back {
+      every written: Recipe {
+        if json.spells(read_back, written) { held.ticket.recipe == written }
+      }
+    }
+  }
+
   path = at.file(number, stage)
   file = io.open_to_write(path, create: false) catch io.Error { reason: :missing, .. } {
     return none

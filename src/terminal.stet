@@ -27,6 +27,8 @@ pub fn Turn.begin(kitchen: Path, offered: Menu) -> Turn {
 
   claim if succeeds { agrees_with_rails(result.book) }
 
+  claim before io.read(_, _) { io.lock returned _ }
+
   lock = io.lock("{kitchen}/")
 
   // If a station can't have a folder, that has to show before an order needs it.
@@ -61,6 +63,9 @@ pub fn Turn.accept(edit self) {
   proved require @book.is_sound()
   claim if succeeds { follows_rails(@book, old @book) }
 
+  // No ticket is withdrawn for a change that a crash could still undo.
+  claim before Turn.settle(_) { Turn.save returned _ }
+
   {
     @save()
     @settle()
@@ -81,6 +86,19 @@ fn Turn.settle(edit self) {
   proved require @book.is_sound()
   claim if succeeds { @book.is_sound() }
   claim if succeeds { follows_rails(@book, old @book) }
+
+  // The book never has a ticket whose file could be missing, and no cook sees one that it lacks.
+  claim before Turn.save(_) {
+    last Book.settle returned issued
+      and any rail.write_drafts(_, written) returned _ { written == issued }
+  }
+
+  claim before Turn.save(_) {
+    last rail.all returned rails and every at in rails { Rail.sync(at) returned _ }
+  }
+
+  claim before rail.all(_) { rail.write_drafts returned _ }
+  claim before Turn.tidy_rails(_) { Turn.save returned _ }
 
   new_tickets = @book.settle(@now, @spare_life, held => {
     Rail.of(@kitchen, held.recipe.station).withdraw(held.number)
@@ -115,6 +133,12 @@ fn Turn.settle(edit self) {
 
 fn Turn.save(edit self) {
   proved require @book.is_sound()
+  claim if succeeds { @saved == json.encode(@book).bytes }
+  claim if succeeds {
+    @saved == old @saved or any io.save(path, written, durable) returned _ {
+      identical(path, book_file(@kitchen)) and written == @saved and durable
+    }
+  }
 
   contents = json.encode(@book).into_bytes()
   if contents == @saved { return }
@@ -125,6 +149,9 @@ fn Turn.save(edit self) {
 // Shows the stations the drafts that are in the saved book, and removes the files that it no longer
 // needs. A ticket has one file from first to last, so no crash can get it issued twice.
 fn Turn.tidy_rails(self) {
+  claim before Rail.move(at, number, from, _) { from is :draft and is_booked(@book, at, number) }
+  claim before Rail.remove(at, entry) { not is_booked(@book, at, entry.number) }
+
   booked = Set.of(@book.tickets().map(held => (copy held.recipe.station[..], held.number)))
   for each_rail in rail.all(@kitchen) {
     for entry in each_rail.list() {
@@ -134,7 +161,7 @@ fn Turn.tidy_rails(self) {
         // Its number would be used again, and then its food would pass for another's.
         fail error.other("book.json is older than ticket #{entry.number} at {each_rail.station}")
       } else {
-        io.remove(each_rail.file(entry.number, entry.stage), durable: false)
+        each_rail.remove(entry)
       }
     }
 
@@ -183,4 +210,8 @@ pub spec fn agrees_with_rails(book: Book) -> Bool {
   (every held: Ticket {
     if book.keeps(held) { has_true_progress(held) }
   }) and every event in book.unread() { is_true_news(event) }
+}
+
+spec fn is_booked(book: Book, at: Rail, number: Int) -> Bool {
+  any held in book.tickets() { is_on(held, at, number) }
 }
