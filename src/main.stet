@@ -26,6 +26,13 @@ claim never uses files except [
   Rail.move,
 ]
 
+claim never uses Rail.move except [
+  Rail.withdraw,
+  terminal.Turn.tidy_rails,
+  station.claim_waiting,
+  station.finish,
+]
+
 claim never uses Rail.remove except [terminal.Turn.tidy_rails]
 claim never uses Rail.withdraw except [terminal.Turn.settle]
 claim never uses rail.write_drafts except [terminal.Turn.settle]

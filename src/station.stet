@@ -68,6 +68,12 @@ fn claim_waiting(at: Rail, number: Int) -> Held? {
 }
 
 fn take_over(at: Rail, number: Int) -> Held? {
+  // Only a ticket that's still cooking once its lock is ours is taken over.
+  claim before Rail.locate(_, _) { hold(_, number, :cooking) returned some(_) }
+  claim if succeeds and result is some(held) {
+    held.ticket.number == number and Rail.locate(_, number) returned :found(:cooking(_))
+  }
+
   var held = try hold(at, number, :cooking)
 
   // Its cook may have finished between the open and the lock.
@@ -125,6 +131,10 @@ fn wait_for_timer(taken: Ticket) {
 // It takes the ticket's number, so that a stray Enter can't send out raw food. Returns false if the
 // cook has left.
 fn wait_for_cook(edit input: io.Reader, number: Int) -> Bool {
+  claim if succeeds and result {
+    last io.Reader.read_line returned some(typed) and typed.trim().to_int() == number
+  }
+
   loop {
     say("type {number} when it's done")
     line = input.read_line() else return false
@@ -133,13 +143,39 @@ fn wait_for_cook(edit input: io.Reader, number: Int) -> Bool {
 }
 
 fn finish(at: Rail, take held: Held) {
+  claim before Rail.move(_, number, from, _) {
+    number == (old held).ticket.number and from is :cooking
+  }
+
+  claim before say(_) {
+    after Rail.move(_, _, _, _) returned _ { Rail.sync returned _ }
+  }
+
   was_there = at.move(held.ticket.number, :cooking, :done)
   at.sync()
   title = held.ticket.title()
   say(if was_there { "done {title}" } else { "lost {title}, since its file is gone" })
 }
 
+spec fn is_won(taken: Ticket) -> Bool {
+  (any claim_waiting(_, _) returned some(held) { held.ticket == taken })
+    or any take_over(_, _) returned some(held) { held.ticket == taken }
+}
+
 pub fn work(at: Rail, options: Options) {
+  // A cook is only told to make what it has claimed or taken over.
+  claim before announce(_, taken) { is_won(taken) }
+
+  // Nothing is marked as done until its cook or its timer says so.
+  claim before finish(_, held) {
+    (last announce(_, taken) returned _ and taken == held.ticket)
+      and if options.timer {
+        last wait_for_timer(timed) returned _ and timed == held.ticket
+      } else {
+        last wait_for_cook(_, number) returned true and number == held.ticket.number
+      }
+  }
+
   // The watch begins before the first listing, so that no ticket can arrive unseen between the two.
   var watch = file_watch.watch_tree(at.folder, []), input = io.stdin()
   loop {

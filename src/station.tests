@@ -1,6 +1,7 @@
+import sim
 import tasks
 import server/scenarios { becomes_true, remove_file, run_command, start_command, wait, write_file }
-import ./scenes { chase, in_kitchen, refusal }
+import ./scenes { chase, in_kitchen, refusal, start_one }
 
 with scenarios
 
@@ -71,6 +72,29 @@ test "cooks who work at once never share a ticket" {
     lines = results.flat_map(result => result.stdout.lines().map(line => copy line))
     expect lines.sorted()
       == ["done", "started"].flat_map(verb => [1, 2, 3].map(number => "{verb} #{number} salad"))
+  })
+}
+
+// Has a cook finish ticket 1 at once if it can be taken, and returns what was said of it.
+fn cook_first_fries() -> Text {
+  result = run_command("station fryer --until-idle", input: "\n1\n")
+  expect (result.exit_code, result.stderr) == (0, "")
+  result.stdout.lines().filter(line => line.contains("#")).join("\n")
+}
+
+test "wherever one cook cuts into another's claim or takeover, the food is cooked once" {
+  in_kitchen(() => {
+    _ = chase("order t4 fries")
+    is_abandoned = each(false, true)
+    if is_abandoned { start_one("fryer") }
+
+    operation = each(1..=60)
+    (paused, other) =
+      sim.pause_at_file_operation(operation, 1m, cook_first_fries, _ => cook_first_fries())
+
+    if operation == 60 { expect other is none }  // So no operation was left out.
+    verb = if is_abandoned { "took over" } else { "started" }
+    expect paused + (other else "") == "{verb} #1 fries\ndone #1 fries"
   })
 }
 
