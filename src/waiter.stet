@@ -1,7 +1,7 @@
 // The waiters' commands. Each returns what to print, so that a slow reader can't hold up the lock.
 import io
 import ./book { Book }
-import ./food { Name }
+import ./food { Name, Request }
 import ./forecast { Forecast }
 import ./menu { Menu }
 import ./report
@@ -29,7 +29,18 @@ fn forecast(turn: Turn, offered: Menu) -> Forecast {
 
 const unchanged = "nothing has changed, since the order has these dishes already\n"
 
+spec fn are_split(dishes: [Text], requests: [Request]) -> Bool {
+  requests.size == dishes.size and every i, dish in dishes {
+    any Menu.split(_, typed) returned request { typed == dish and request == requests[i] }
+  }
+}
+
 pub fn order(kitchen: Path, offered: Menu, name: Name, dishes: [Text]) -> Text {
+  claim before Book.open(_, opened, requests) { opened == name and are_split(dishes, requests) }
+  claim if succeeds {
+    Book.open called and after Book.open(_, _, _) returned _ { Turn.accept returned _ }
+  }
+
   requests = dishes.map(dish => offered.split(dish))
   var turn = begin(kitchen, offered)
   is_new = turn.book.open(name, requests)
@@ -46,6 +57,14 @@ spec fn tells_the_news(answer: Str) -> Bool {
 }
 
 pub fn amend(kitchen: Path, offered: Menu, name: Name, dishes: [Text], seen: Int?) -> Text {
+  claim before Book.amend(_, amended, requests, revision) {
+    amended == name and are_split(dishes, requests) and revision == seen
+  }
+
+  claim if succeeds {
+    Book.amend called and after Book.amend(_, _, _, _) returned _ { Turn.accept returned _ }
+  }
+
   claim if succeeds { (Book.amend returned false) or tells_the_news(result) }
 
   requests = dishes.map(dish => offered.split(dish))
