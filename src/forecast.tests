@@ -35,3 +35,10 @@ test "a late cook or a clock that was set back can't stretch or shrink the other
   expect minutes(["fries", "fries"], [:cooking(noon - 1h)]) == [0, 3]
   expect minutes(["fries", "fries"], [:cooking(noon + 1h)]) == [3, 6]
 }
+
+test "the tickets of a station that has left the menu are timed for one cook" {
+  var state = Book.new()
+  _ = state.open("t1", requests("salad salad"))
+  _ = state.settle(noon, 10m, _ => :withdrawn)
+  expect Forecast.new(state.tickets(), Map(), noon).minutes(state.order("t1")) == 4
+}

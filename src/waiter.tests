@@ -1,5 +1,5 @@
 // Amendments, as a waiter sees them.
-import server/scenarios { move_clock, remove_file, run_command }
+import server/scenarios { move_clock, remove_file, run_command, start_command, wait }
 import ./scenes { chase, cook_all, in_kitchen, refusal, start_one }
 
 with scenarios
@@ -159,5 +159,40 @@ test "a spare whose file was removed is counted as waste, and never reused" {
     expect result.stderr == "meanwhile: lost  #1 fries  of t1, since its file is gone\n"
     expect result.stdout.contains("#2 fries  waiting")
     expect chase("show").ends_with("\nthrown away: 1 x fries")
+  })
+}
+
+type Dish = steak_frites | burger | fries | salad
+type Dishes = List<Dish> where 1 <= it.size <= 3
+
+fn typed(dishes: Dishes) -> Text { dishes.map(dish => dish.name.replace("_", "-")).join(" ") }
+
+// The cooks are the model here, so it also checks that the forecast and the stations agree on
+// which ticket comes next.
+test "an amended order is ready in the very minute that its waiter was told" (
+  ahead: Dishes,
+  first: Dishes,
+  second: Dishes,
+  half_minutes: u8,
+) {
+  set_time_limit(120s)
+  in_kitchen(() => {
+    _ = chase("order t1 {typed(ahead)}")
+    _ = chase("order t2 {typed(first)}")
+    _cooks = ["grill", "fryer", "larder", "larder"].map(at => start_command("station {at} --timer"))
+
+    // The menu's times are in half minutes, so the extra seconds keep clear of every finish.
+    wait(30s * (Int(half_minutes) % 16) + 10s)
+    answer = chase("amend t2 {typed(second)}")
+    (_, due) = answer.cut_text(": due in ")
+    if due is some(rest) {
+      minutes = rest.cut(' ').0.to_int() else panic("it's a number of minutes")
+      wait(1m * (minutes - 1))
+      expect refusal("serve t2").ends_with("chase: order t2 isn't ready")
+      wait(1m + 5s)
+    }
+
+    // Either `serve` may first say that it has binned a spare.
+    expect run_command("serve t2").stdout.contains(": served")
   })
 }
