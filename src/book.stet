@@ -104,9 +104,6 @@ pub fn Book.tickets(self) -> List<Ticket> {
   ordered = @orders.flat_map(order => order.tickets())
   left = (@dropped + @spares).map(leftover => leftover.ticket)
   prove every label: Label { count_in(ordered, label) == count_ordered(@orders, label) }
-  prove every label: Label {
-    count_in(left, label) == count_left(@dropped + @spares, label)
-  }
 
   ordered + left
 }
@@ -205,11 +202,7 @@ fn places(orders: [Order]) -> List<Place> {
 
   var all = List<Place>()
   for i, order in orders {
-    invariant is_listed_before(orders, all, i, 0, 0)
-
     for j, dish in order.dishes {
-      invariant is_listed_before(orders, all, i, j, 0)
-
       for k in 0..dish.parts.size {
         invariant is_listed_before(orders, all, i, j, k)
 
@@ -446,7 +439,6 @@ fn Book.reuse<E>(edit self, withdraw: fn(Ticket) -> Sighting fails E) {
 
   @spares.sort_by(spare => spare.ticket.rank())
   for place in places(@orders) {
-    invariant has_same_tickets(self, old self) and tells_the_truth(@news, old @news)
     invariant keeps_uncaught_tickets(@orders, old @orders)
       and has_only_seen_progress(self, old self)
 

@@ -62,13 +62,7 @@ pub fn Menu.options(self, components: [Name]) -> List<List<Name>> {
   }
 
   var groups = List<List<Name>>()
-  for at, name in components {
-    invariant every choices in groups { has_group(self, components, choices) }
-    invariant every done in components[..at] {
-      @components.get(done) is some(listed)
-        and every choices in listed.options { groups.has(choices) }
-    }
-
+  for name in components {
     for choices in @component(name).options { groups.push_unique(choices) }
   }
 

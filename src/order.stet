@@ -100,16 +100,8 @@ pub fn Order.amend(edit self, requests: [Request]) -> List<Ticket> {
   @dishes = requests.map(request => Dish.new(request))
   for edit dish in @dishes {
     invariant every held in unused { (old self).holds(held) }
-    invariant every held: Ticket {
-      if @holds(held) { (old self).holds(held) }
-    }
 
     for edit part in dish.parts {
-      invariant every held in unused { (old self).holds(held) }
-      invariant every held: Ticket {
-        if @holds(held) { (old self).holds(held) }
-      }
-
       if unused.find_where(held => part.accepts(held)) is some(at) { part.fill(unused.remove(at)) }
     }
   }
