@@ -17,6 +17,14 @@ pub fn dishes(offered: Menu) -> Text {
 }
 
 pub fn events(news: [Event]) -> Text {
+  claim if succeeds {
+    any unicode.format_table(rows, _) returned text {
+      text == result
+        and rows.size == news.size
+        and every i, event in news { rows[i] == event_row(event) }
+    }
+  }
+
   unicode.format_table(news.map(event => event_row(event)), [])
 }
 

@@ -63,6 +63,8 @@ pub fn Turn.accept(edit self) {
   proved require @book.is_sound()
   claim if succeeds { follows_rails(@book, old @book) }
 
+  claim never uses Book.take_news
+
   // No ticket is withdrawn for a change that a crash could still undo.
   claim before Turn.settle(_) { Turn.save returned _ }
 

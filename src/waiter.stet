@@ -52,7 +52,9 @@ pub fn order(kitchen: Path, offered: Menu, name: Name, dishes: [Text]) -> Text {
 
 // The answer begins with all that the change led to.
 spec fn tells_the_news(answer: Str) -> Bool {
-  last Book.take_news returned news
+  Turn.accept called
+    and (after Turn.accept(_) returned _ { Book.take_news.calls.size == 1 })
+    and last Book.take_news returned news
     and any report.events(told) returned text { told == news and answer.starts_with(text) }
 }
 
