@@ -26,4 +26,4 @@
 - What a command finishes for an earlier one, or bins, goes to standard error after "meanwhile:".
 - Editing the menu doesn't change the tickets of open orders. While the menu can't be read, no command starts.
 - A station's folder can't be a symbolic link. While a station on the menu has one, the terminals and that station refuse to work.
-- If book.json is damaged, or older than the tickets, the terminals refuse to work until it's mended.
+- If book.json is damaged, or older than the tickets, the terminals refuse to work until it's mended. It counts as damaged if two of its tickets share a number, or one has a number that's still to be issued.
