@@ -1,7 +1,8 @@
 import sim
 import tasks
 import server/scenarios { becomes_true, remove_file, run_command, start_command, wait, write_file }
-import ./scenes { chase, in_kitchen, refusal, start_one }
+import ./samples { menu_json }
+import ./scenes { chase, cook_all, in_kitchen, refusal, start_one }
 
 with scenarios
 
@@ -110,5 +111,15 @@ test "a station says what it can't do" {
     remove_file("stations/larder/2.cooking")
     expect cook.wait_for_exit(3m) == 0
     expect cook.stdout() == "started #2 salad\nlost #2 salad, since its file is gone\n"
+  })
+}
+
+test "a station that has left the menu opens until its tickets are finished" {
+  in_kitchen(() => {
+    _ = chase("order t4 fries")
+    write_file("menu.json", menu_json.replace("fryer", "wok"))
+    expect cook_all("fryer") == "started #1 fries\ndone #1 fries"
+    expect refusal("station fryer") == "chase: the menu has no station fryer"
+    expect chase("serve t4").contains("#1 fries  done at fryer")
   })
 }
