@@ -123,3 +123,47 @@ test "a station that has left the menu opens until its tickets are finished" {
     expect chase("serve t4").contains("#1 fries  done at fryer")
   })
 }
+
+type Fryer = fryer | wok | pan
+type Table = t1 | t2
+
+type Step =
+  | order(Table)
+  | add_salad(Table)
+  | cancel(Table)
+  | start_and_leave(Fryer)
+  | rename_station(Fryer)
+
+type Steps = List<Step> where it.size <= 8
+
+// A step may be refused, as when its table has no order.
+fn take_step(step: Step) {
+  _ = match step {
+    :order(guests) => run_command("order {guests.name} fries")
+    :add_salad(guests) => run_command("amend {guests.name} fries salad")
+    :cancel(guests) => run_command("cancel {guests.name}")
+    :start_and_leave(at) => run_command("station {at.name} --until-idle", input: "\n")
+    :rename_station(to) => return write_file("menu.json", menu_json.replace("fryer", to.name))
+  }
+}
+
+test "however the stations change, all that's on the board can be cooked and served" (
+  steps: Steps,
+) {
+  set_time_limit(120s)
+  in_kitchen(() => {
+    for step in steps { take_step(step) }
+    board = run_command("show").stdout
+    for at in ["larder", "fryer", "wok", "pan"] {
+      if board.contains("waiting at {at}") or board.contains("cooking at {at}") { _ = cook_all(at) }
+    }
+
+    for guests in Table.all {
+      if board.contains("{guests.name}, revision") {
+        expect run_command("serve {guests.name}").stdout.contains(": served")
+      }
+    }
+
+    expect not run_command("show").stdout.contains("cooking at")
+  })
+}
