@@ -24,6 +24,6 @@
 - Times are rounded up to whole minutes. They assume the menu's number of cooks, and that a late cook is about to finish.
 - A ticket whose file was removed is reported as lost, and ordered again if it's still wanted. It counts as waste only if it was a spare, since nothing else says that it was started.
 - What a command finishes for an earlier one, or bins, goes to standard error after "meanwhile:".
-- Editing the menu doesn't change the tickets of open orders. While the menu can't be read, no command starts.
+- Editing the menu doesn't change the tickets of open orders. So a cook can still start at a station that has left the menu, as long as it has an unfinished ticket. While the menu can't be read, no command starts.
 - A station's folder can't be a symbolic link. While a station on the menu has one, the terminals and that station refuse to work.
 - If book.json is damaged, or older than the tickets, the terminals refuse to work until it's mended. It counts as damaged if two of its tickets share a number, or one has a number that's still to be issued.

@@ -89,7 +89,11 @@ fn run(kitchen: Path, command: Command) {
     :serve(name) => waiter.serve(kitchen, offered, name)
     :show(name) => waiter.show(kitchen, offered, name)
     :station(name, options) => {
-      if not offered.stations.has(name) { fail error.other("the menu has no station {name}") }
+      // A station that has left the menu still has to finish its tickets.
+      if not offered.stations.has(name) and not rail.has_work(kitchen, name) {
+        fail error.other("the menu has no station {name}")
+      }
+
       return station.work(Rail.create(kitchen, name), options)
     }
   }

@@ -57,6 +57,12 @@ pub fn all(kitchen: Path) -> List<Rail> {
   entries.filter(entry => entry.stat.kind is :folder).map(entry => Rail.of(kitchen, entry.name))
 }
 
+// Whether a station has a ticket that's neither done nor withdrawn.
+pub fn has_work(kitchen: Path, station: Name) -> Bool {
+  found = all(kitchen).first_where(each_rail => each_rail.station == station) else return false
+  found.list().any(entry => entry.stage is :draft | :waiting | :cooking)
+}
+
 fn file_name(number: Int, stage: Stage) -> Text { "{number}.{stage.name}" }
 
 pub fn Rail.file(self, number: Int, stage: Stage) -> Path { "{@folder}/{file_name(number, stage)}" }
