@@ -75,6 +75,17 @@ test "an amendment can be repeated, and needn't overwrite one that its waiter ha
   })
 }
 
+test "a closed order's revision doesn't fit the next order of that name" {
+  in_kitchen(() => {
+    expect chase("order t4 salad").starts_with("t4, revision 1")
+    _ = cook_all("larder")
+    _ = chase(each("cancel t4", "serve t4"))
+    _ = chase("order t4 salad+no-nuts")
+    expect refusal("amend t4 salad fries --revision 1")
+      == "chase: order t4 is at revision 2, so look at it again"
+  })
+}
+
 test "finished food goes to the oldest order that wants exactly the same" {
   in_kitchen(() => {
     _ = chase("order t1 steak-frites+rare+no-salt")
