@@ -178,6 +178,30 @@ test "an amendment never takes food from another order, or sets it back" (
   }
 }
 
+test "an amendment to the revision that a waiter saw is refused just if the order has changed" (
+  earlier: List<Step>,
+  seen: Choice,
+  meanwhile: List<Step>,
+  latest: Choice,
+) {
+  var service = Service {}, has_changed = false
+  for step in earlier { service.take_step(step) }
+  service.take_step(:ask(:ann, seen, false))
+  revision = service.book.order("ann").revision
+
+  // The last step opens the order again if it was closed.
+  for step in meanwhile + [:ask(:ann, latest, false)] {
+    service.take_step(step)
+    if service.accepted.get("ann") != seen { has_changed = true }
+  }
+
+  if has_changed {
+    expect service.book.amend("ann", requests("burger"), revision) fails :stale(_, _)
+  } else {
+    expect service.book.amend("ann", requests("burger"), revision)
+  }
+}
+
 test "a ticket that vanishes as it's chased is called lost, and isn't kept as a spare" {
   var state = Book.new()
   _ = state.open("t1", requests("fries"))
