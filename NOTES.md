@@ -16,6 +16,7 @@
 ## Other rules
 - An order's dishes are served together, and its name is free again once it's served or canceled.
 - `order` with the name of an open order changes nothing if the dishes are the same, and is refused if they aren't. An amendment to the dishes that an order has already makes no new revision.
+- A new order's revision is one above the highest that any closed order had, so `--revision` can't mistake it for an earlier order of that name.
 - An amended order keeps the matching tickets that are furthest along, and the dishes that are listed first get the best of them.
 - A station takes abandoned tickets first, and then the oldest. So a remake goes to the back, and never delays another order.
 - Started food is always finished, even if nobody wants it. If its cook leaves, another takes it over within 2 seconds of being free.

@@ -14,6 +14,7 @@ pub type Book {
   dropped: List<Leftover> = [],                // no longer wanted, and not yet chased
   pub readonly spares: List<Leftover> = [],    // no longer wanted, but started
   pub readonly waste: Map<Text, Int> = Map(),  // how many portions of each food were thrown away
+  closed_revision: Int = 0,                    // the highest that a served or canceled order had
   news: List<Event> = [],
 }
   // The four exceptions are private, and put back a ticket that their caller has just taken out.
@@ -124,7 +125,8 @@ pub fn Book.open(edit self, name: Name, requests: [Request]) -> Bool {
     return false
   }
 
-  @orders.push(Order.new(name, requests))
+  // A waiter may still be looking at a closed order of this name, so its revisions aren't reused.
+  @orders.push(Order.new(name, @closed_revision + 1, requests))
   true
 }
 
@@ -160,6 +162,7 @@ pub fn Book.cancel(edit self, name: Name) {
   }
 
   canceled = @orders.remove(@position(name))
+  @closed_revision = max(@closed_revision, canceled.revision)
   @drop(name, canceled.tickets())
 }
 
@@ -189,6 +192,7 @@ pub fn Book.serve(edit self, name: Name) -> Order {
 
   at = @position(name)
   if not @orders[at].is_ready() { fail Refusal.not_ready(name) }
+  @closed_revision = max(@closed_revision, @orders[at].revision)
   @orders.remove(at)
 }
 

@@ -76,13 +76,13 @@ spec fn is_dish_for(dish: Dish, request: Request) -> Bool {
     and every i in 0..dish.parts.size { dish.parts[i].recipe.food == request.recipes[i].food }
 }
 
-pub fn Order.new(name: Name, requests: [Request]) -> Order {
+pub fn Order.new(name: Name, revision: Int, requests: [Request]) -> Order {
   claim result.name == name and is_order_for(result, requests)
   claim every label: Label { result.count(label) == 0 }
 
   claim every held: Ticket { not result.holds(held) }
 
-  Order { name, revision: 1, dishes: requests.map(request => Dish.new(request)) }
+  Order { name, revision, dishes: requests.map(request => Dish.new(request)) }
 }
 
 // Replaces the dishes, keeps the best of the tickets that still fit, and returns the others.

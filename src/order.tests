@@ -3,7 +3,7 @@ import ./samples { requests }
 fn ticket_for(dish: Str) -> Ticket { Ticket { number: 1, recipe: requests(dish)[0].recipes[0] } }
 
 test "a part accepts only the same component with the same modifications" {
-  steak = Order.new("t1", requests("steak-frites+rare+no-salt")).dishes[0].parts[0]
+  steak = Order.new("t1", 1, requests("steak-frites+rare+no-salt")).dishes[0].parts[0]
   expect steak.accepts(ticket_for("steak-salad+no-salt+no-nuts+rare"))
   for other in [
     "steak-frites+rare", "steak-frites+medium+no-salt", "steak-frites", "fries+no-salt",
@@ -13,7 +13,7 @@ test "a part accepts only the same component with the same modifications" {
 }
 
 test "a dish is ready once its last component is done" {
-  var order = Order.new("t1", requests("steak-frites"))
+  var order = Order.new("t1", 1, requests("steak-frites"))
   for number, dish in ["steak-frites", "fries"] {
     edit part = order.dishes[0].parts[number]
     part.fill(ticket_for(dish))

@@ -113,9 +113,9 @@ test "a spare waits for an exact match, and is given out once" {
     _ = chase("order t1 fries+no-salt")
     _ = cook_all("fryer")
     _ = chase("cancel t1")
-    expect chase("order t2 fries").starts_with("t2, revision 1: due in 3 min")
+    expect chase("order t2 fries").starts_with("t2, revision 2: due in 3 min")
     expect chase("order t3 fries+no-salt")
-      .starts_with("reused  #1 fries+no-salt  from t1, for t3\nt3, revision 1: ready")
+      .starts_with("reused  #1 fries+no-salt  from t1, for t3\nt3, revision 2: ready")
     expect chase("order t4 fries+no-salt").contains("#3 fries+no-salt  waiting")
   })
 }
