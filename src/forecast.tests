@@ -31,6 +31,11 @@ test "a started ticket holds up an older one that's waiting" {
   expect minutes(["fries", "fries"], [:waiting, :cooking(noon)]) == [6, 3]
 }
 
+test "a helper who started a ticket isn't counted on for the ones that are waiting" {
+  expect minutes(["fries", "fries", "fries fries fries fries"], [:cooking(noon), :cooking(noon)])
+    == [3, 3, 15]
+}
+
 test "a late cook or a clock that was set back can't stretch or shrink the others' times" {
   expect minutes(["fries", "fries"], [:cooking(noon - 1h)]) == [0, 3]
   expect minutes(["fries", "fries"], [:cooking(noon + 1h)]) == [3, 6]
