@@ -1,4 +1,5 @@
 import ./book { Book }
+import ./food { Recipe }
 import ./samples { requests, sample_menu }
 import ./ticket { Progress }
 
@@ -46,4 +47,41 @@ test "the tickets of a station that has left the menu are timed for one cook" {
   _ = state.open("t1", requests("salad salad"))
   _ = state.settle(noon, 10m, _ => :withdrawn)
   expect Forecast.new(state.tickets(), Map(), noon).minutes(state.order("t1")) == 4
+}
+
+type Minutes = Int where 1 <= it <= 9
+type Crew = Int where 1 <= it <= 3
+
+// Runs one station a minute at a time, and returns when each ticket is done. The first tickets are
+// cooking already, and another only starts while there are fewer of those than cooks.
+fn done_at(lengths: [Minutes], started: Int, cooks: Int) -> List<Int> {
+  var ends: List<Int> = lengths[..started].map(length => Int(length)), minute = 0
+  for length in lengths[started..] {
+    while ends.count(end => end > minute) >= cooks { minute += 1 }
+    ends.push(minute + length)
+  }
+
+  ends
+}
+
+test "the times are what the menu's cooks would take, however many tickets are cooking" (
+  cooking: List<Minutes>,
+  waiting: List<Minutes>,
+  cooks: Crew,
+) {
+  lengths = cooking + waiting
+  fries = requests("fries")[0].recipes[0]
+  var tickets = List<Ticket>()
+  for number, length in lengths {
+    recipe = Recipe { ..fries, seconds: Int(length) * 60 }
+    progress: Progress = if number < cooking.size { :cooking(noon) } else { :waiting }
+    tickets.push(Ticket { number, recipe, progress })
+  }
+
+  var stations = Map<Name, Station>()
+  stations["fryer"] = Station { cooks }
+  forecast = Forecast.new(tickets, stations, noon)
+  for number, end in done_at(lengths, cooking.size, cooks) {
+    expect forecast.time_left.get(number) == 1m * end
+  }
 }
