@@ -20,10 +20,14 @@ pub fn Forecast.new(tickets: [Ticket], stations: Map<Name, Station>, now: Moment
 
       // Someone still has to finish the tickets of a station that has left the menu.
       cooks = stations.get(held.recipe.station)?.cooks else 1
-      if not held.is_started() and busy.size >= cooks {
-        left += busy.pop(is_sooner) else panic("a station has at least one cook")
+
+      // A helper may have started more tickets than there are cooks, but won't take another.
+      var start = 0s
+      while not held.is_started() and busy.size >= cooks {
+        start = busy.pop(is_sooner) else panic("a station has at least one cook")
       }
 
+      left += start
       busy.push(left, is_sooner)
     }
 
