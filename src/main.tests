@@ -1,6 +1,7 @@
 // These tests run the real main on a simulated machine.
+import json
 import server/scenarios { check_all_or_nothing, read_file, remove_file, run_command, write_file }
-import ./scenes { chase, cook_all, in_kitchen, refusal }
+import ./scenes { chase, cook_all, in_kitchen, refusal, start_one }
 
 with scenarios
 
@@ -94,6 +95,21 @@ test "a book that's valid JSON is still refused if it would share a portion or a
     write_file("book.json", whole)
     expect chase("serve t1").contains("#1 fries  done")
     expect chase("serve t2").contains("#2 fries  done")
+  })
+}
+
+test "a book that has lost its orders is refused, and their tickets are kept" {
+  in_kitchen(() => {
+    _ = chase("order t1 fries")
+    start_one("fryer")
+    whole = read_file("book.json") else panic("an order saves the book")
+    var damaged = json.parse(whole).tree()
+    _ = damaged.remove("orders")
+    write_file("book.json", damaged.json())
+    expect refusal("show").starts_with(`chase: book.json: "orders"`)
+
+    write_file("book.json", whole)
+    expect chase("show").contains("#1 fries  cooking")
   })
 }
 
