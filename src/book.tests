@@ -211,3 +211,18 @@ test "a ticket that vanishes as it's chased is called lost, and isn't kept as a 
   expect state.take_news().map(event => event.outcome) == [:ordered, :lost]
   expect state.tickets().is_empty() and state.waste.is_empty()
 }
+
+// It takes the fields from what's saved, so that it covers any that are added later.
+test "a saved book reads back, but not if any of its fields is missing" (steps: List<Step>) {
+  var service = Service {}
+  for step in steps { service.take_step(step) }
+  saved = json.encode(service.book)
+  expect json.encode(Book.decode(saved)) == saved
+
+  document = json.parse(saved)
+  for field in document.root().entries() {
+    var damaged = document.tree()
+    _ = damaged.remove(field.name)
+    expect Book.decode(damaged.json()) fails json.Error { .. }
+  }
+}
