@@ -8,13 +8,14 @@ import ./food { Name, Request }
 import ./order { Order, Part, is_finished_as_asked, is_order_for }
 import ./ticket { Label, Progress, Sighting, Ticket, count_in }
 
+// No saved field has a default, or a book that had lost its orders would pass for an empty one.
 pub type Book {
-  pub readonly next_ticket: Int = 1,
-  pub readonly orders: List<Order> = [],       // oldest first
-  dropped: List<Leftover> = [],                // no longer wanted, and not yet chased
-  pub readonly spares: List<Leftover> = [],    // no longer wanted, but started
-  pub readonly waste: Map<Text, Int> = Map(),  // how many portions of each food were thrown away
-  closed_revision: Int = 0,                    // the highest that a served or canceled order had
+  pub readonly next_ticket: Int,
+  pub readonly orders: List<Order>,     // oldest first
+  dropped: List<Leftover>,              // no longer wanted, and not yet chased
+  pub readonly spares: List<Leftover>,  // no longer wanted, but started
+  pub readonly waste: Map<Text, Int>,   // how many portions of each food were thrown away
+  closed_revision: Int,                 // the highest that a served or canceled order had
   news: List<Event> = [],
 }
   // The four exceptions are private, and put back a ticket that their caller has just taken out.
@@ -25,7 +26,29 @@ pub type Book {
 pub Book is Json {
   is_saved = true
   skip news
+  version = 2
+
+  fn upgrade(take first: BookV1) -> Book {
+    Book {
+      next_ticket: first.next_ticket,
+      orders: first.orders,
+      dropped: first.dropped,
+      spares: first.spares,
+      waste: first.waste,
+      closed_revision: 0,
+    }
+  }
 }
+
+data BookV1 {
+  next_ticket: Int = 1,
+  orders: List<Order> = [],
+  dropped: List<Leftover> = [],
+  spares: List<Leftover> = [],
+  waste: Map<Text, Int> = Map(),
+}
+
+pub BookV1 is Json
 
 // A ticket that an order has given up.
 pub data Leftover { order: Name, ticket: Ticket }
@@ -54,7 +77,7 @@ pub Refusal is Shown {
 pub fn Book.new() -> Book {
   claim result.is_sound()
 
-  Book {}
+  Book { next_ticket: 1, orders: [], dropped: [], spares: [], waste: Map(), closed_revision: 0 }
 }
 
 // Reads a saved book. One that's damaged could still be valid JSON, so its numbers are checked.

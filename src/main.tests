@@ -84,7 +84,7 @@ test "a book that's valid JSON is still refused if it would share a portion or a
     for (damaged, reason) in [
       (whole.replace(`"number":2`, `"number":1`), "ticket #1 is there twice"),
       (whole.replace(`"next_ticket":3`, `"next_ticket":2`), "ticket #2 hasn't been issued yet"),
-      (whole.replace(`"next_ticket":3,`, ""), "ticket #1 hasn't been issued yet"),
+      (whole.replace(`"next_ticket":3,`, ""), `"next_ticket": is needed`),
     ] {
       write_file("book.json", damaged)
       message = refusal("order t3 fries+no-salt")
@@ -110,6 +110,38 @@ test "a book that has lost its orders is refused, and their tickets are kept" {
 
     write_file("book.json", whole)
     expect chase("show").contains("#1 fries  cooking")
+  })
+}
+
+test "a book in the first format is carried on with" {
+  in_kitchen(() => {
+    _ = chase("show")
+    fries = `{"food":{"component":"fries","modifications":[]},"station":"fryer","seconds":180}`
+    tickets = [1, 2, 3].map(number => "\{\"number\":{number},\"recipe\":{fries}}")
+    for name in ["1.done", "2.done", "3.waiting"] { write_file("stations/fryer/{name}", fries) }
+    write_file(
+      "book.json",
+      """
+        \{"next_ticket":7,
+        "orders":[\{"name":"t1","revision":3,
+          "dishes":[\{"title":"fries","parts":[\{"recipe":{fries},"ticket":{tickets[0]}}]}]}],
+        "dropped":[\{"order":"t1","ticket":{tickets[2]}}],
+        "spares":[\{"order":"t2","ticket":{tickets[1]}}],
+        "waste":\{"salad":2}}
+        """,
+    )
+
+    result = run_command("show")
+    expect result.stderr == "meanwhile: caught  #3 fries  withdrawn from t1 before cooking\n"
+    expect result.stdout == """
+      t1, revision 3: ready
+        fries       ready
+          #1 fries  done at fryer
+      spare: #2 fries from t2, done at fryer
+      thrown away: 2 x salad
+
+      """
+    expect chase("order t2 salad").contains("#7 salad")
   })
 }
 
