@@ -113,6 +113,19 @@ test "a book that has lost its orders is refused, and their tickets are kept" {
   })
 }
 
+test "a book that has no ticket numbers left is refused" {
+  in_kitchen(() => {
+    write_file(
+      "book.json",
+      """
+        \{"stet_version":2,"next_ticket":9223372036854775807,
+        "orders":[],"dropped":[],"spares":[],"waste":\{},"closed_revision":1}
+        """,
+    )
+    expect refusal("order t2 fries") == "chase: book.json: 9223372036854775807 is too large a count"
+  })
+}
+
 test "a book in the first format is carried on with" {
   in_kitchen(() => {
     _ = chase("show")
