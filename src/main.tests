@@ -1,6 +1,8 @@
 // These tests run the real main on a simulated machine.
 import json
-import server/scenarios { check_all_or_nothing, read_file, remove_file, run_command, write_file }
+import server/scenarios {
+  check_all_or_nothing, move_clock, read_file, remove_file, run_command, write_file,
+}
 import ./scenes { chase, cook_all, in_kitchen, refusal, start_one }
 
 with scenarios
@@ -123,6 +125,36 @@ test "a book that has no ticket numbers left is refused" {
         """,
     )
     expect refusal("order t2 fries") == "chase: book.json: 9223372036854775807 is too large a count"
+  })
+}
+
+test "whichever number in the book is extreme, a command works or refuses the book untouched" {
+  in_kitchen(() => {
+    // The book gets an open order, some waste and a spare that's about to be binned.
+    _ = chase("order t1 fries fries")
+    _ = cook_all("fryer")
+    move_clock(10m)
+    _ = chase("amend t1 fries")
+    _ = chase("amend t1 fries fries")
+    _ = cook_all("fryer")
+    _ = chase("amend t1 fries")
+    move_clock(10m)
+
+    whole = read_file("book.json") else panic("an order saves the book")
+    var starts = List<Int>()
+    for at in 1..whole.size {
+      if whole[at - 1] == ':' and whole[at].is_digit() { starts.push(at) }
+    }
+
+    start = starts[each(0..starts.size)]
+    end = whole.skip(start, ascii_set("0123456789"))
+    damaged = "{whole[..start]}{each(Int.min_value(), Int.max_value())}{whole[end..]}"
+    write_file("book.json", damaged)
+    result = run_command(each("order t2 salad", "amend t1 salad"))
+    if result.exit_code != 0 {
+      expect result.exit_code == 1 and result.stderr.starts_with("chase: book.json")
+      expect read_file("book.json") == damaged
+    }
   })
 }
 
