@@ -27,4 +27,4 @@
 - What a command finishes for an earlier one, or bins, goes to standard error after "meanwhile:".
 - Editing the menu doesn't change the tickets of open orders. So a cook can still start at a station that has left the menu, as long as it has an unfinished ticket. While the menu can't be read, no command starts.
 - A station's folder can't be a symbolic link. While a station on the menu has one, the terminals and that station refuse to work.
-- If book.json is damaged, or older than the tickets, the terminals refuse to work until it's mended. It counts as damaged if it has lost one of its top-level fields, if two of its tickets share a number, or if one has a number that's still to be issued.
+- If book.json is damaged, or older than the tickets, the terminals refuse to work until it's mended. It counts as damaged if it has lost one of its top-level fields, if a count is above 2^62, if two of its tickets share a number, or if one has a number that's still to be issued.

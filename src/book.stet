@@ -86,7 +86,18 @@ pub fn Book.decode(saved: [u8]) -> Book {
 
   loaded = Book { ..json.decode_saved<Book>(saved), news: [] }
   check_numbers(loaded.tickets(), loaded.next_ticket)
+  loaded.check_counts()
   loaded
+}
+
+// No kitchen could count this far, and it leaves a turn room to count on without overflow.
+const max_count = 1 << 62
+
+fn Book.check_counts(self) {
+  revisions = @orders.map(order => order.revision)
+  for count in revisions + @waste.values() + [@next_ticket, @closed_revision] {
+    if count > max_count { fail error.other("{count} is too large a count") }
+  }
 }
 
 fn check_numbers(tickets: [Ticket], next_ticket: Int) {
