@@ -4,6 +4,11 @@
 - **May food that's still cooking be reused?** The spec only names finished components. Here it may, under the same rule of an exact match, since it will be finished anyway and would otherwise be cooked twice.
 - **How long does unwanted food stay fit to reuse?** The spec doesn't say. The menu has to give a time, and after that the food is binned.
 - **Does "every modification" mean the dish's or the component's?** Here it's the component's. So the steak of a steak-salad+no-nuts can come from a steak-frites, unless the menu lists no-nuts for steak too. A menu should list an allergy on every component that it affects.
+- **Should a ticket that the book doesn't know stop the terminals?** Here it's deleted, even if it's cooking, and isn't counted as waste. That only follows work by hand, such as removing an order from book.json or renaming a station's folder. Refusing would protect that food, but halt every waiter until someone sorted it out.
+- **Should the book record when food was started and finished?** Here only the ticket's file does. So `chmod -R` on the kitchen makes an old spare fresh again, and an order's started food isn't counted as waste if its file is removed.
+- **May an amendment keep a dish that has left the menu?** Here it can't, since all of the dishes are typed again. So once the steak is taken off, a guest whose steak is cooking can't add a salad to that order without losing it.
+- **Should a command that's run again repeat its answer?** Here it doesn't. If the first answer was lost, `amend` doesn't give the delay or the waste again, and `serve` says that there's no such order, and not which tickets to plate.
+- **Who finishes the work of a terminal that dies or hangs?** Here it's the next terminal command, so until then an accepted order may not reach the cooks. A terminal that's stopped during its turn, as by Ctrl-Z, holds up the others with no message.
 
 ## Rules that must always hold
 1. A ticket is either caught before cooking or acknowledged as started, and never both.
