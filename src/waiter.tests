@@ -1,5 +1,6 @@
 // Amendments, as a waiter sees them.
-import server/scenarios { move_clock, remove_file, run_command, start_command, wait }
+import server/scenarios { move_clock, remove_file, run_command, start_command, wait, write_file }
+import ./samples { menu_json }
 import ./scenes { chase, cook_all, in_kitchen, refusal, start_one }
 
 with scenarios
@@ -83,6 +84,70 @@ test "a closed order's revision doesn't fit the next order of that name" {
     _ = chase("order t4 salad+no-nuts")
     expect refusal("amend t4 salad fries --revision 1")
       == "chase: order t4 is at revision 2, so look at it again"
+  })
+}
+
+const menu_without_steak = """
+  \{"spare_seconds": 600,
+  "stations": \{"grill": \{"cooks": 1}, "fryer": \{"cooks": 1}, "larder": \{"cooks": 2}},
+  "components": \{
+    "fries": \{"station": "fryer", "seconds": 180, "options": [["no-salt"]]},
+    "bun": \{"station": "larder", "seconds": 30, "options": [["gluten-free"]]},
+    "salad": \{"station": "larder", "seconds": 120, "options": [["no-nuts"]]}},
+  "dishes": \{"fries": ["fries"], "salad": ["salad"]}}
+  """
+
+test "a guest keeps a dish that has left the menu, but can't have another" {
+  in_kitchen(() => {
+    _ = chase("order t1 steak-frites+rare+no-salt")
+    write_file("menu.json", menu_without_steak)
+    status = """
+      t1, revision 2: due in 8 min
+        steak-frites+no-salt+rare  not ready
+          #1 steak+no-salt+rare    waiting at grill
+          #2 fries+no-salt         waiting at fryer
+        salad                      not ready
+          #3 salad                 waiting at larder
+      """
+    expect chase("amend t1 steak-frites+rare+no-salt salad")
+      == "ordered  #3 salad  for t1\n{status}\ndelay: none\nwasted: nothing"
+    for refused in [
+      "amend t1 steak-frites+rare+no-salt steak-frites+rare+no-salt salad",
+      "amend t1 steak-frites+medium+no-salt salad",
+      "order t2 steak-frites+rare+no-salt",
+    ] {
+      expect refusal(refused) == "chase: the menu has no steak-frites"
+    }
+
+    // A salad now comes with a bun, which only the second one gets.
+    write_file("menu.json", menu_without_steak.replace(`["salad"]`, `["salad", "bun"]`))
+    expect chase("order t1 steak-frites+no-salt+rare salad")
+      == "nothing has changed, since the order has these dishes already\n{status}"
+    expect chase("amend t1 salad steak-frites+no-salt+rare salad") == """
+      ordered  #4 salad  for t1
+      ordered  #5 bun    for t1
+      t1, revision 3: due in 8 min
+        salad                      not ready
+          #3 salad                 waiting at larder
+        steak-frites+no-salt+rare  not ready
+          #1 steak+no-salt+rare    waiting at grill
+          #2 fries+no-salt         waiting at fryer
+        salad                      not ready
+          #4 salad                 waiting at larder
+          #5 bun                   waiting at larder
+      delay: none
+      wasted: nothing
+      """
+  })
+}
+
+test "a burger keeps its fries once the menu's burgers have none" {
+  in_kitchen(() => {
+    _ = chase("order t1 burger")
+    write_file("menu.json", menu_json.replace(`"bun", "fries"]`, `"bun"]`))
+    answer = chase("amend t1 burger salad")
+    expect answer.starts_with("ordered  #4 salad  for t1\nt1, revision 2")
+    expect answer.contains("#3 fries  waiting at fryer")
   })
 }
 
