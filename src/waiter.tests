@@ -1,5 +1,6 @@
 // Amendments, as a waiter sees them.
 import server/scenarios { move_clock, remove_file, run_command, start_command, wait, write_file }
+import ./menu
 import ./samples { menu_json }
 import ./scenes { chase, cook_all, in_kitchen, refusal, start_one }
 
@@ -148,6 +149,86 @@ test "a burger keeps its fries once the menu's burgers have none" {
     answer = chase("amend t1 burger salad")
     expect answer.starts_with("ordered  #4 salad  for t1\nt1, revision 2")
     expect answer.contains("#3 fries  waiting at fryer")
+  })
+}
+
+// Each edition is the example menu with one edit.
+table Edition     | from: Str                    | to: Str {
+  unedited        | "burger"                     | "burger"
+  no_burger       | `"burger"`                   | `"slider"`
+  no_fries        | `"bun", "fries"]`            | `"bun"]`
+  side_salad      | `"bun", "fries"]`            | `"bun", "fries", "salad"]`
+  no_cheese       | `["cheese"], `               | ""
+  cheese_is_salty | `["cheese"], ["no-salt"]`    | `["cheese", "no-salt"]`
+  salted_fries    | `, "options": [["no-salt"]]` | ""
+  moved           | "fryer"                      | "wok"
+}
+
+// Those with the same title are the same dish.
+table Wish | words: Str                     | title: Str {
+  plain    | "burger"                       | "burger"
+  cheese   | "burger+cheese"                | "burger+cheese"
+  both     | "burger+cheese+no-salt"        | "burger+cheese+no-salt"
+  reworded | "burger+no-salt+cheese+cheese" | "burger+cheese+no-salt"
+  side     | "fries+no-salt"                | "fries+no-salt"
+}
+
+type Wishes = List<Wish> where 1 <= it.size <= 4
+type Rounds = List<(Edition, Wishes)> where it.size <= 5
+
+// Returns each dish of t1 as its title, followed by its foods.
+fn dishes_on_board() -> List<List<Text>> {
+  var dishes = List<List<Text>>()
+  for line in run_command("show t1").stdout.lines().filter(row => row.starts_with("  ")) {
+    words = line.words().list()
+    if words[0].starts_with("#") {
+      dishes[dishes.size - 1].push(words[1])
+    } else {
+      dishes.push([words[0]])
+    }
+  }
+
+  dishes
+}
+
+// Returns what a guest who has these dishes should end up with, or none if she should be refused.
+fn dishes_due(had: [List<Text>], wishes: Wishes, today: Menu) -> List<List<Text>>? {
+  var unpaired = copy had, due = List<List<Text>>()
+  for wish in wishes {
+    if unpaired.find_where(dish => dish[0] == wish.title) is some(at) {
+      due.push(unpaired.remove(at))
+    } else {
+      request = today.split(wish.words) catch _ { return none }
+      due.push([request.title] + request.recipes.map(recipe => recipe.food.title()))
+    }
+  }
+
+  due
+}
+
+test "however the menu is edited, ordered dishes stay as they were and others follow it" (
+  rounds: Rounds,
+) {
+  set_time_limit(120s)
+  in_kitchen(() => {
+    var had = List<List<Text>>()
+    for (edition, wishes) in rounds {
+      edited = menu_json.replace(edition.from, edition.to)
+      write_file("menu.json", edited)
+      if not had.is_empty() {
+        own = had.map(dish => copy dish[0]).join(" ")
+        for verb in ["order", "amend"] {
+          expect chase("{verb} t1 {own}").starts_with("nothing has changed")
+        }
+      }
+
+      verb = if had.is_empty() { "order" } else { "amend" }
+      result = run_command("{verb} t1 {wishes.map(wish => wish.words).join(" ")}")
+      due = dishes_due(had, wishes, menu.parse(edited))
+      expect result.exit_code == if due is none { 1 } else { 0 }
+      if due is some(dishes) { had = dishes }
+      expect dishes_on_board() == had
+    }
   })
 }
 
