@@ -6,7 +6,6 @@
 - **Does "every modification" mean the dish's or the component's?** Here it's the component's. So the steak of a steak-salad+no-nuts can come from a steak-frites, unless the menu lists no-nuts for steak too. A menu should list an allergy on every component that it affects.
 - **Should a ticket that the book doesn't know stop the terminals?** Here it's deleted, even if it's cooking, and isn't counted as waste. That only follows work by hand, such as removing an order from book.json or renaming a station's folder. Refusing would protect that food, but halt every waiter until someone sorted it out.
 - **Should the book record when food was started and finished?** Here only the ticket's file does. So `chmod -R` on the kitchen makes an old spare fresh again, and an order's started food isn't counted as waste if its file is removed.
-- **May an amendment keep a dish that has left the menu?** Here it can't, since all of the dishes are typed again. So once the steak is taken off, a guest whose steak is cooking can't add a salad to that order without losing it.
 - **Should a command that's run again repeat its answer?** Here it doesn't. If the first answer was lost, `amend` doesn't give the delay or the waste again, and `serve` says that there's no such order, and not which tickets to plate.
 - **Who finishes the work of a terminal that dies or hangs?** Here it's the next terminal command, so until then an accepted order may not reach the cooks. A terminal that's stopped during its turn, as by Ctrl-Z, holds up the others with no message.
 
@@ -17,10 +16,12 @@
 4. A guest never gets reused food unless every modification matches, and one portion never goes to two guests.
 5. Whatever an accepted order needs gets cooked, even if a terminal or a station dies or the power fails.
 6. Food that was started is served, kept as a spare or counted as waste. It never just disappears.
+7. No menu edit changes or removes a dish that a guest has ordered and still asks for.
 
 ## Other rules
 - An order's dishes are served together, and its name is free again once it's served or canceled.
 - `order` with the name of an open order changes nothing if the dishes are the same, and is refused if they aren't. An amendment to the dishes that an order has already makes no new revision.
+- A typed dish that the order already has, with the same name and the same set of modifications, keeps the components that it was ordered with. The first copy that's typed is paired with the order's first, and so on. A further copy, or one with other modifications, goes by today's menu, and if that refuses it the order is unchanged.
 - A new order's revision is one above the highest that any closed order had, so `--revision` can't mistake it for an earlier order of that name.
 - An amended order keeps the matching tickets that are furthest along, and the dishes that are listed first get the best of them.
 - A station takes abandoned tickets first, and then the oldest. So a remake goes to the back, and never delays another order.

@@ -5,7 +5,7 @@ part book_terms
 import error
 import json { Json }
 import ./food { Name, Request }
-import ./order { Order, Part, is_finished_as_asked, is_order_for }
+import ./order { Dish, Order, Part, is_finished_as_asked, is_order_for }
 import ./ticket { Label, Progress, Sighting, Ticket, count_in }
 
 // No saved field has a default, or a book that had lost its orders would pass for an empty one.
@@ -130,6 +130,18 @@ fn Book.position(self, name: Name) -> Size {
 }
 
 pub fn Book.order(self, name: Name) -> read Order { @orders[@position(name)] }
+
+// An order that isn't open has none.
+pub fn Book.dishes(self, name: Name) -> [Dish] {
+  claim if @orders.any(order => order.name == name) {
+    any order in @orders { order.name == name and order.dishes == result }
+  } else {
+    result.is_empty()
+  }
+
+  found = @orders.first_where(order => order.name == name) else return []
+  found.dishes
+}
 
 pub fn Book.tickets(self) -> List<Ticket> {
   claim every label: Label {

@@ -30,13 +30,20 @@ pub Recipe is Json { is_saved = true }
 // A dish that a waiter asked for, split into its components.
 pub data Request { title: Text, recipes: List<Recipe> }
 
-// Spells a dish or a component as a waiter types it, as in steak+no-salt+rare.
-pub fn spell(name: Str, modifications: [Name]) -> Text {
-  var text = copy name
-  for modification in modifications { text.add("+{modification}") }
-  text
+// Sorts a typed dish's modifications and drops repeats, so that a dish has one title however it's
+// typed. It needs no menu, since the dish may have left it.
+pub fn dish_title(typed: Str) -> Text {
+  words = typed.split('+').list()
+  var modifications = words[1..].sorted()
+  modifications.dedup()
+  (words[..1] + modifications).join("+")
 }
 
-pub fn Food.title(self) -> Text { spell(@component, @modifications) }
+// Spells it as a waiter types it, as in steak+no-salt+rare.
+pub fn Food.title(self) -> Text {
+  var text: Text = copy @component
+  for modification in @modifications { text.add("+{modification}") }
+  text
+}
 
 pub fn Recipe.cooking_time(self) -> Duration { Duration.from_seconds(@seconds) }

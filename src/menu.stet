@@ -107,7 +107,7 @@ pub fn Menu.split(self, text: Str) -> Request {
   modifications = @modifications(dish, components, words[1..])
   check_clashes(dish, @options(components), modifications)
   Request {
-    title: food.spell(dish, modifications),
+    title: food.dish_title(text),
     recipes: components.map(name => @recipe(name, modifications)),
   }
 }

@@ -57,6 +57,11 @@ fn Dish.new(request: Request) -> Dish {
   Dish { title: request.title, parts: request.recipes.map(recipe => Part { recipe, ticket: none }) }
 }
 
+// What it was ordered as, whatever the menu says now.
+pub fn Dish.request(self) -> Request {
+  Request { title: @title, recipes: @parts.map(part => part.recipe) }
+}
+
 fn Dish.is_for(self, request: Request) -> Bool {
   claim if result { is_dish_for(self, request) }
 

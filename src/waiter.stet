@@ -4,6 +4,7 @@ import ./book { Book }
 import ./food { Name, Request }
 import ./forecast { Forecast }
 import ./menu { Menu }
+import ./order { Dish }
 import ./report
 import ./terminal { Turn, agrees_with_rails }
 
@@ -29,20 +30,64 @@ fn forecast(turn: Turn, offered: Menu) -> Forecast {
 
 const unchanged = "nothing has changed, since the order has these dishes already\n"
 
-spec fn are_split(dishes: [Text], requests: [Request]) -> Bool {
-  requests.size == dishes.size and every i, dish in dishes {
-    any Menu.split(_, typed) returned request { typed == dish and request == requests[i] }
+// A dish that the order has stays as it was ordered, and only the others go by today's menu.
+fn requests_for(dishes: [Text], ordered: [Dish], offered: Menu) -> List<Request> {
+  claim if succeeds { are_kept_or_split(dishes, ordered, result) }
+
+  copies = ordered.group_by(dish => dish.title)
+  var times_typed = Map<Text, Int>(), requests = List<Request>()
+  for at, typed in dishes {
+    invariant requests.size == at
+      and every i in 0..at { is_kept_or_split(dishes, i, ordered, requests[i]) }
+
+    invariant every title: Text {
+      (times_typed.get(title) else 0) == count_titled(dishes[..at], title)
+    }
+
+    title = food.dish_title(typed)
+    if copies.get(title) is some(same) and same.get(times_typed.get(title) else 0) is some(kept) {
+      requests.push(kept.request())
+    } else {
+      requests.push(offered.split(typed))
+    }
+
+    times_typed.increment(title)
+  }
+
+  requests
+}
+
+spec fn are_kept_or_split(dishes: [Text], ordered: [Dish], requests: [Request]) -> Bool {
+  requests.size == dishes.size
+    and every i in 0..dishes.size { is_kept_or_split(dishes, i, ordered, requests[i]) }
+}
+
+spec fn count_titled(dishes: [Text], title: Text) -> Int {
+  dishes.count(typed => food.dish_title(typed) == title)
+}
+
+// The first that's typed with a title is the order's first with it, and so on.
+spec fn is_kept_or_split(dishes: [Text], at: Int, ordered: [Dish], request: Request) -> Bool {
+  title = food.dish_title(dishes[at])
+  if ordered.filter(dish => dish.title == title).get(count_titled(dishes[..at], title))
+      is some(kept) {
+    request.title == title and request.recipes == kept.parts.map(part => part.recipe)
+  } else {
+    any Menu.split(_, typed) returned split { typed == dishes[at] and split == request }
   }
 }
 
 pub fn order(kitchen: Path, offered: Menu, name: Name, dishes: [Text]) -> Text {
-  claim before Book.open(_, opened, requests) { opened == name and are_split(dishes, requests) }
+  claim before Book.open(state, opened, requests) {
+    opened == name and are_kept_or_split(dishes, state.dishes(name), requests)
+  }
+
   claim if succeeds {
     Book.open called and after Book.open(_, _, _) returned _ { Turn.accept returned _ }
   }
 
-  requests = dishes.map(dish => offered.split(dish))
   var turn = begin(kitchen, offered)
+  requests = requests_for(dishes, turn.book.dishes(name), offered)
   is_new = turn.book.open(name, requests)
   turn.accept()
   news = turn.book.take_news().filter(event => event.outcome is not :ordered)
@@ -59,8 +104,8 @@ spec fn tells_the_news(answer: Str) -> Bool {
 }
 
 pub fn amend(kitchen: Path, offered: Menu, name: Name, dishes: [Text], seen: Int?) -> Text {
-  claim before Book.amend(_, amended, requests, revision) {
-    amended == name and are_split(dishes, requests) and revision == seen
+  claim before Book.amend(state, amended, requests, revision) {
+    amended == name and are_kept_or_split(dishes, state.dishes(name), requests) and revision == seen
   }
 
   claim if succeeds {
@@ -69,8 +114,8 @@ pub fn amend(kitchen: Path, offered: Menu, name: Name, dishes: [Text], seen: Int
 
   claim if succeeds { (Book.amend returned false) or tells_the_news(result) }
 
-  requests = dishes.map(dish => offered.split(dish))
   var turn = begin(kitchen, offered)
+  requests = requests_for(dishes, turn.book.dishes(name), offered)
   minutes_before = forecast(turn, offered).minutes(turn.book.order(name))
   is_changed = turn.book.amend(name, requests, seen)
   turn.accept()

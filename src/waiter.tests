@@ -319,8 +319,8 @@ test "a spare whose file was removed is counted as waste, and never reused" {
   })
 }
 
-type Dish = steak_frites | burger | fries | salad
-type Dishes = List<Dish> where 1 <= it.size <= 3
+type MenuDish = steak_frites | burger | fries | salad
+type Dishes = List<MenuDish> where 1 <= it.size <= 3
 
 fn typed(dishes: Dishes) -> Text { dishes.map(dish => dish.name.replace("_", "-")).join(" ") }
 
