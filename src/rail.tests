@@ -1,6 +1,6 @@
 // What housekeeping in the kitchen's folder does to the food.
 import file_details
-import server/scenarios { main_host, run_command, wait, write_file }
+import server/scenarios { main_host, power_loss, run_command, wait, write_file }
 import ./samples { menu_json }
 import ./scenes { chase, cook_all, in_kitchen, start_one }
 
@@ -28,5 +28,56 @@ test "a chmod doesn't start a steak's time again" {
     wait(61s)
     main_host().run_function(() => file_details.chmod("stations/grill/1.cooking", 0o664))
     expect chase("show").starts_with("t1, revision 1: due in 7 min")
+  })
+}
+
+type Chore = chmod | chown | back_up | drop_backups | look | cut_power | pause
+type Chores = List<Chore> where it.size <= 6
+
+// Does the chores to the steak's file, and returns how long they paused for.
+fn keep_house(chores: Chores, stage: Stage) -> Duration {
+  file = Rail.of(".", "grill").file(1, stage)
+  for at, chore in chores {
+    match chore {
+      :chmod => main_host().run_function(() => file_details.chmod(file, 0o664))
+      :chown => main_host().run_function(() => file_details.chown(file, 1000, 1000))
+      :back_up => main_host().run_function(() => {
+        io.make_folders("backups")
+        file_details.make_hard_link(file, "backups/{at}.{stage.name}")
+      })
+      :drop_backups => main_host().run_function(() => io.remove_tree("backups"))
+      :look => _ = chase("show")
+      :cut_power => power_loss()
+      :pause => wait(100s)
+    }
+  }
+
+  100s * chores.count(chore => chore is :pause)
+}
+
+test "whatever the chores, food is timed from when its cook started it and finished it" (
+  while_waiting: Chores,
+  while_cooking: Chores,
+  when_done: Chores,
+) {
+  set_time_limit(120s)
+  in_kitchen(() => {
+    write_file("menu.json", menu_json.replace("600", "250").replace(`"steak", "fries"`, `"steak"`))
+    _ = chase("order t1 steak-frites")
+    _ = keep_house(while_waiting, :waiting)
+
+    start_one("grill")
+    left = 480s - keep_house(while_cooking, :cooking)
+    due = if left > 0s { "due in {left.seconds().ceil_div(60)} min" } else { "due now" }
+    expect chase("show").starts_with("t1, revision 1: {due}")
+
+    // A cook who takes it over and leaves doesn't start it again.
+    expect run_command("station grill", input: "\n").stdout.contains("took over #1")
+    expect chase("show").starts_with("t1, revision 1: {due}")
+
+    expect run_command("station grill", input: "\n1\n").stdout.contains("done #1")
+    age = keep_house(when_done, :done)
+    _ = chase("cancel t1")
+    expect chase("order t2 steak-frites").starts_with("reused  #1") == (age < 250s)
   })
 }
