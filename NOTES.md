@@ -5,7 +5,6 @@
 - **How long does unwanted food stay fit to reuse?** The spec doesn't say. The menu has to give a time, and after that the food is binned.
 - **Does "every modification" mean the dish's or the component's?** Here it's the component's. So the steak of a steak-salad+no-nuts can come from a steak-frites, unless the menu lists no-nuts for steak too. A menu should list an allergy on every component that it affects.
 - **Should a ticket that the book doesn't know stop the terminals?** Here it's deleted, even if it's cooking, and isn't counted as waste. That only follows work by hand, such as removing an order from book.json or renaming a station's folder. Refusing would protect that food, but halt every waiter until someone sorted it out.
-- **Should the book record when food was started and finished?** Here only the ticket's file does. So `chmod -R` on the kitchen makes an old spare fresh again, and an order's started food isn't counted as waste if its file is removed.
 - **Should a command that's run again repeat its answer?** Here it doesn't. If the first answer was lost, `amend` doesn't give the delay or the waste again, and `serve` says that there's no such order, and not which tickets to plate.
 - **Who finishes the work of a terminal that dies or hangs?** Here it's the next terminal command, so until then an accepted order may not reach the cooks. A terminal that's stopped during its turn, as by Ctrl-Z, holds up the others with no message.
 
@@ -17,6 +16,7 @@
 5. Whatever an accepted order needs gets cooked, even if a terminal or a station dies or the power fails.
 6. Food that was started is served, kept as a spare or counted as waste. It never just disappears.
 7. No menu edit changes or removes a dish that a guest has ordered and still asks for.
+8. A spare is never reused once the menu's time has passed since it was finished.
 
 ## Other rules
 - An order's dishes are served together, and its name is free again once it's served or canceled.
@@ -27,7 +27,8 @@
 - A station takes abandoned tickets first, and then the oldest. So a remake goes to the back, and never delays another order.
 - Started food is always finished, even if nobody wants it. If its cook leaves, another takes it over within 2 seconds of being free.
 - A spare goes to the oldest order whose own ticket for that food hasn't been started. Food is never taken from an order that still wants it.
-- A spare's age counts from when it was finished, by its file's change time. It's binned by the first terminal command after it gets too old. Food that an order still wants is never binned.
+- Food's times are when its cook started it and finished it. Changing the files' permissions or owner, or hard-linking them, alters neither, and nor does a takeover. Food that an older build's station cooked may count as older than it is, but never as fresher than its file's change time.
+- A spare is binned by the first terminal command after it gets too old. Food that an order still wants is never binned.
 - Times are rounded up to whole minutes. They assume the menu's number of cooks, and that a late cook is about to finish.
 - A ticket whose file was removed is reported as lost, and ordered again if it's still wanted. It counts as waste only if it was a spare, since nothing else says that it was started.
 - What a command finishes for an earlier one, or bins, goes to standard error after "meanwhile:".

@@ -16,6 +16,8 @@ claim never uses files except [
   files.read,
   io.lock,
   io.File.lock,
+  io.File.sync,
+  station.stamp,
   io.open_to_write,
   io.make_folders,
   terminal.Turn.save,
@@ -33,6 +35,7 @@ claim never uses Rail.move except [
   station.finish,
 ]
 
+claim never uses station.stamp except [station.claim_waiting, station.finish]
 claim never uses Rail.remove except [terminal.Turn.tidy_rails]
 claim never uses Rail.withdraw except [terminal.Turn.settle]
 claim never uses rail.write_drafts except [terminal.Turn.settle]

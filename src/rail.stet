@@ -119,8 +119,7 @@ pub fn Rail.sync(self) {
   io.sync(@folder)
 }
 
-// Looks under each name in the order that a ticket goes through them, so it can't slip past. A
-// rename sets the file's change time, which therefore says when the stage began.
+// Looks under each name in the order that a ticket goes through them, so it can't slip past.
 pub fn Rail.locate(self, number: Int) -> Sighting {
   claim before Rail.entered(at, sought, stage) {
     identical(at, self) and sought == number and every earlier: Stage {
@@ -172,11 +171,21 @@ pub spec fn is_located(at: Rail, number: Int, sighting: Sighting) -> Bool {
   }
 }
 
-fn Rail.entered(self, number: Int, stage: Stage) -> Moment? {
+// Returns none if the ticket isn't at that stage. A cook stamps the file's modification time just
+// before each rename. The change time won't do, since chmod, chown and link set it too, but it does
+// bound a stamp from a clock that was ahead.
+pub fn Rail.entered(self, number: Int, stage: Stage) -> Moment? {
   claim before file_details.metadata(path, _) { identical(path, @file(number, stage)) }
   claim if succeeds { (result is none) == (file_details.metadata returned none) }
+  claim if succeeds and result is some(since) {
+    last file_details.metadata returned some(seen)
+      and since <= seen.modified.moment()
+      and since <= seen.changed.moment()
+      and (since == seen.modified.moment() or seen.changed.moment() < seen.modified.moment())
+  }
 
-  (try file_details.metadata(@file(number, stage), follow: false)).changed.moment()
+  details = try file_details.metadata(@file(number, stage), follow: false)
+  min(details.modified.moment(), details.changed.moment())
 }
 
 // Writes the tickets where no station looks. The rails still need a `sync`.

@@ -1,5 +1,7 @@
 // What housekeeping in the kitchen's folder does to the food.
 import file_details
+import sim
+import system { FileTime }
 import server/scenarios { main_host, power_loss, run_command, wait, write_file }
 import ./samples { menu_json }
 import ./scenes { chase, cook_all, in_kitchen, start_one }
@@ -79,5 +81,44 @@ test "whatever the chores, food is timed from when its cook started it and finis
     age = keep_house(when_done, :done)
     _ = chase("cancel t1")
     expect chase("order t2 steak-frites").starts_with("reused  #1") == (age < 250s)
+  })
+}
+
+test "a cook who loses a ticket to another doesn't alter its time" {
+  in_kitchen(() => {
+    write_file("menu.json", menu_json.replace("600", "30"))
+    _ = chase("order t1 fries")
+    operation = each(1..=60)
+    (_, other) = sim.pause_at_file_operation(
+      operation,
+      1m,
+      () => run_command("station fryer --until-idle", input: "\n1\n"),
+      _ => {
+        result = run_command("station fryer --until-idle", input: "\n1\n")
+        wait(40s)
+        result.stdout
+      },
+    )
+
+    if operation == 60 { expect other is none }  // So no operation was left out.
+    if other is some(said) and said.contains("done #1") {
+      expect chase("cancel t1").ends_with("wasted: #1 fries")
+    }
+  })
+}
+
+// Older builds left the modification time as it was, and went by the change time.
+test "food that an older build finished is never fresher than its rename" {
+  in_kitchen(() => {
+    _ = chase("order t1 fries")
+    main_host().run_function(() => {
+      written = FileTime.of(Clock.now() + each(-1m, 0s, 1h))
+      file_details.set_times("stations/fryer/1.waiting", written, written)
+      io.rename("stations/fryer/1.waiting", "stations/fryer/1.done")
+    })
+
+    expect chase("cancel t1").ends_with("wasted: #1 fries, unless an order wants it in time")
+    wait(600s)
+    expect run_command("order t2 fries").stdout.contains("#2 fries  waiting")
   })
 }

@@ -55,6 +55,28 @@ fn hold(at: Rail, number: Int, stage: Stage) -> Held? {
   Held { ticket: Ticket { number, recipe }, file }
 }
 
+// Records the time at which the food is started or finished. Returns false if the ticket has left
+// that stage, as when another cook had it between our open and our lock.
+fn stamp(at: Rail, held: Held, stage: Stage) -> Bool {
+  claim before io.File.resize(_, size) {
+    last io.File.size returned size and Rail.entered(_, held.ticket.number, stage) returned some(_)
+  }
+
+  claim if succeeds { result == (io.File.resize returned _) }
+
+  if at.entered(held.ticket.number, stage) is none { return false }
+
+  // This sets the modification time and changes no byte. Only the file's owner could set it by
+  // `set_times`, and that's the waiter.
+  held.file.resize(held.file.size())
+  true
+}
+
+// A terminal may have removed the file by now, if it has withdrawn the ticket or served it.
+fn sync_stamp(held: Held) {
+  held.file.sync() catch io.Error { reason: :missing, .. } {}
+}
+
 fn claim_waiting(at: Rail, number: Int) -> Held? {
   // A cook only gets a ticket by winning the rename.
   claim if succeeds and result is some(held) {
@@ -63,7 +85,14 @@ fn claim_waiting(at: Rail, number: Int) -> Held? {
       and Rail.move(_, number, :waiting, :cooking) returned true
   }
 
+  // Food that seemed to have started when it was ordered would be taken off too soon.
+  claim before Rail.move(_, _, _, _) {
+    last stamp returned true and after stamp(_, _, _) returned _ { sync_stamp returned _ }
+  }
+
   held = try hold(at, number, :waiting)
+  if not stamp(at, held, :waiting) { return none }
+  sync_stamp(held)
   if at.move(number, :waiting, :cooking) { held } else { none }
 }
 
@@ -144,14 +173,16 @@ fn wait_for_cook(edit input: io.Reader, number: Int) -> Bool {
 
 fn finish(at: Rail, take held: Held) {
   claim before Rail.move(_, number, from, _) {
-    number == (old held).ticket.number and from is :cooking
+    number == (old held).ticket.number and from is :cooking and last stamp returned true
   }
 
   claim before say(_) {
     after Rail.move(_, _, _, _) returned _ { Rail.sync returned _ }
   }
 
-  was_there = at.move(held.ticket.number, :cooking, :done)
+  // Until the rename, the stamp passes for the time of starting, so the sync mustn't come between.
+  was_there = stamp(at, held, :cooking) and at.move(held.ticket.number, :cooking, :done)
+  sync_stamp(held)
   at.sync()
   title = held.ticket.title()
   say(if was_there { "done {title}" } else { "lost {title}, since its file is gone" })

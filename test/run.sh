@@ -30,6 +30,19 @@ grep -qF 'stations/grill has to be a folder, and not a link' out
 rm kitchen/stations/grill
 prints '#2 patty  waiting' chase order t3 burger
 
+# A real disk keeps the cook's stamp: the second fries are timed from when they were finished, and
+# neither a chmod nor a backup makes the first fresh again.
+mkdir quick
+sed 's/"spare_seconds": 600/"spare_seconds": 5/' kitchen/menu.json > quick/menu.json
+quick() { "$PROGRAM" --kitchen quick "$@"; }
+quick order t1 fries fries > /dev/null
+printf '\n1\n' | prints 'done #1 fries' quick station fryer
+(printf '\n'; sleep 6; printf '2\n') | prints 'done #2 fries' quick station fryer
+chmod -R g+w quick
+cp -al quick backup
+prints 'binned    #1 fries' quick cancel t1
+prints 'reused  #2 fries' quick order t2 fries
+
 # A terminal that has news, but whose screen is stuck, doesn't hold up the others.
 chase order t2 $(yes salad | head -n 1000) > /dev/null
 rm kitchen/stations/larder/*
