@@ -2,9 +2,9 @@
 import file_details
 import sim
 import system { FileTime }
-import server/scenarios { main_host, power_loss, run_command, wait, write_file }
+import server/scenarios { main_host, power_loss, read_file, run_command, wait, write_file }
 import ./samples { menu_json }
-import ./scenes { chase, cook_all, in_kitchen, start_one }
+import ./scenes { chase, cook_all, in_kitchen, refusal, start_one }
 
 with scenarios
 
@@ -120,5 +120,26 @@ test "food that an older build finished is never fresher than its rename" {
     expect chase("cancel t1").ends_with("wasted: #1 fries, unless an order wants it in time")
     wait(600s)
     expect run_command("order t2 fries").stdout.contains("#2 fries  waiting")
+  })
+}
+
+fn rename(from: Path, to: Path) { main_host().run_function(() => io.rename(from, to)) }
+
+test "renaming a station's folder stops the terminals until it's renamed back" {
+  in_kitchen(() => {
+    _ = chase("order t1 fries")
+    start_one("fryer")
+    rename("stations/fryer", "stations/deep")
+    write_file("menu.json", menu_json.replace("fryer", "deep"))
+    expect refusal("show")
+      == "chase: ticket #1 belongs at fryer, but its file is at deep, so move it back"
+    expect read_file("stations/deep/1.cooking") is not none
+
+    rename("stations/deep", "stations/fryer")
+    expect chase("show") == """
+      t1, revision 1: due in 3 min
+        fries       not ready
+          #1 fries  cooking at fryer
+      """
   })
 }
