@@ -4,7 +4,7 @@ import sim
 import system { FileTime }
 import server/scenarios { main_host, power_loss, read_file, run_command, wait, write_file }
 import ./samples { menu_json }
-import ./scenes { chase, cook_all, in_kitchen, refusal, start_one }
+import ./scenes { abandon_kitchen, chase, cook_all, in_kitchen, refusal, start_one }
 
 with scenarios
 
@@ -141,5 +141,64 @@ test "renaming a station's folder stops the terminals until it's renamed back" {
         fries       not ready
           #1 fries  cooking at fryer
       """
+  })
+}
+
+fn all_files() -> Map<Text, List<u8>> { main_host().edit_disk(disk => copy disk.files) }
+
+fn rails() -> List<Rail> { main_host().run_function(() => all(".")) }
+
+fn entries(at: Rail) -> List<Entry> { main_host().run_function(() => at.list()) }
+
+test "whichever ticket is moved to another station, no command changes a file until it's back" {
+  in_kitchen(() => {
+    abandon_kitchen(".")
+    abandon_kitchen("twin")
+    number = each(1..=8)
+    home = rails().first_where(at => entries(at).any(entry => entry.number == number))
+      else panic("it has a file")
+    stage =
+      entries(home).first_where(entry => entry.number == number)?.stage else panic("it has a file")
+    other = Rail.of(".", each("annex", "grill", "wok"))
+    main_host().run_function(() => io.make_folders(other.folder))
+    rename(home.file(number, stage), other.file(number, stage))
+
+    before = all_files()
+    for command in [
+      "show", "show t1", "order t4 fries", "amend t1 salad", "cancel t1", "serve t1",
+    ] {
+      expect refusal(command)
+        == "chase: ticket #{number} belongs at {home.station}, but its file is at {other.station}, so move it back"
+      expect all_files() == before
+    }
+
+    rename(other.file(number, stage), home.file(number, stage))
+    expect run_command("show") == run_command("-k twin show")
+  })
+}
+
+test "wherever the renaming of a folder cuts into a command, no food is lost or ordered again" {
+  set_time_limit(120s)
+  in_kitchen(() => {
+    _ = chase("order t1 fries")
+    start_one("fryer")
+    _ = chase("order t2 fries")
+    operation = each(1..=200)
+    (_, renamed) = sim.pause_at_file_operation(
+      operation,
+      1m,
+      () => run_command("cancel t1"),
+      _ => rename("stations/fryer", "stations/deep"),
+    )
+
+    if operation == 200 { expect renamed is none }  // So no operation was left out.
+    if renamed is not none {
+      main_host().run_function(() => io.remove("stations/fryer"))
+      rename("stations/deep", "stations/fryer")
+    }
+
+    _ = run_command("cancel t1")
+    expect cook_all("fryer") == "took over #1 fries\ndone #1 fries"
+    expect chase("serve t2").contains("#1 fries  done")
   })
 }

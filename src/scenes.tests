@@ -1,7 +1,8 @@
 // Helpers for the tests that run the real main on a simulated machine.
-import server/scenarios { run_command }
+import json
+import server/scenarios { run_command, wait, write_file }
 import ./main
-import ./samples { menu_json }
+import ./samples { menu_json, requests }
 
 pub fn in_kitchen(scene: fn()) {
   scenarios.run(main.main, autostart: false, files: [("menu.json", menu_json.utf8_lossy())], scene)
@@ -27,4 +28,40 @@ pub fn cook_all(station: Str) -> Text { chase("station {station} --timer --until
 // Has a cook claim a station's next ticket, and walk away from it.
 pub fn start_one(station: Str) {
   expect run_command("station {station} --until-idle", input: "\n").stdout.contains("started #")
+}
+
+// Fills a folder as a terminal might have left it on dying ten minutes ago. It has tickets in each
+// part of the book and at each stage, but the file of #9 is gone, and #10 has been served.
+pub fn abandon_kitchen(folder: Str) {
+  (fries, salad) = (recipe_json("fries"), recipe_json("salad"))
+  dishes = [(1, "fries"), (2, "fries"), (3, "fries"), (4, "salad"), (9, "salad")]
+    .map(((number, title)) => """
+      \{"title":"{title}",
+      "parts":[\{"recipe":{recipe_json(title)},"ticket":{ticket_json(number, title)}}]}
+      """)
+
+  dropped = [5, 6, 7].map(number => "\{\"order\":\"t2\",\"ticket\":{ticket_json(number, "fries")}}")
+  write_file("{folder}/menu.json", menu_json)
+  write_file(
+    "{folder}/book.json",
+    """
+      \{"stet_version":2,"next_ticket":11,"waste":\{},"closed_revision":1,
+      "orders":[\{"name":"t1","revision":1,"dishes":[{dishes.join(",")}]}],
+      "dropped":[{dropped.join(",")}],
+      "spares":[\{"order":"t3","ticket":{ticket_json(8, "salad")}}]}
+      """,
+  )
+
+  for name in ["1.done", "2.cooking", "3.waiting", "5.waiting", "6.withdrawn", "7.cooking", "10.done"] {
+    write_file("{folder}/stations/fryer/{name}", fries)
+  }
+
+  for name in ["4.draft", "8.done"] { write_file("{folder}/stations/larder/{name}", salad) }
+  wait(10m)
+}
+
+fn recipe_json(dish: Str) -> Text { json.encode(requests(dish)[0].recipes[0]) }
+
+fn ticket_json(number: Int, dish: Str) -> Text {
+  "\{\"number\":{number},\"recipe\":{recipe_json(dish)}}"
 }
