@@ -4,7 +4,6 @@
 - **May food that's still cooking be reused?** The spec only names finished components. Here it may, under the same rule of an exact match, since it will be finished anyway and would otherwise be cooked twice.
 - **How long does unwanted food stay fit to reuse?** The spec doesn't say. The menu has to give a time, and after that the food is binned.
 - **Does "every modification" mean the dish's or the component's?** Here it's the component's. So the steak of a steak-salad+no-nuts can come from a steak-frites, unless the menu lists no-nuts for steak too. A menu should list an allergy on every component that it affects.
-- **Should a ticket that the book doesn't know stop the terminals?** Here it's deleted, even if it's cooking, and isn't counted as waste. That only follows work by hand, such as removing an order from book.json or renaming a station's folder. Refusing would protect that food, but halt every waiter until someone sorted it out.
 - **Should a command that's run again repeat its answer?** Here it doesn't. If the first answer was lost, `amend` doesn't give the delay or the waste again, and `serve` says that there's no such order, and not which tickets to plate.
 - **Who finishes the work of a terminal that dies or hangs?** Here it's the next terminal command, so until then an accepted order may not reach the cooks. A terminal that's stopped during its turn, as by Ctrl-Z, holds up the others with no message.
 
@@ -30,8 +29,9 @@
 - Food's times are when its cook started it and finished it. Changing the files' permissions or owner, or hard-linking them, alters neither, and nor does a takeover. Food that an older build's station cooked may count as older than it is, but never as fresher than its file's change time.
 - A spare is binned by the first terminal command after it gets too old. Food that an order still wants is never binned.
 - Times are rounded up to whole minutes. They assume the menu's number of cooks, and that a late cook is about to finish.
+- While a ticket in the book is missing from its own station's folder, but has a file in another's, each terminal command that uses the book exits with 1, and deletes and orders nothing. It names the ticket and both stations. If its own folder has it too, the other file is deleted.
 - A ticket whose file was removed is reported as lost, and ordered again if it's still wanted. It counts as waste only if it was a spare, since nothing else says that it was started.
 - What a command finishes for an earlier one, or bins, goes to standard error after "meanwhile:".
 - Editing the menu doesn't change the tickets of open orders. So a cook can still start at a station that has left the menu, as long as it has an unfinished ticket. While the menu can't be read, no command starts.
-- A station's folder can't be a symbolic link. While a station on the menu has one, the terminals and that station refuse to work.
+- A station's folder can't be a symbolic link. While a station on the menu has one, the terminals and that station refuse to work. So do the terminals if it leads a ticket in the book to another station's folder.
 - If book.json is damaged, or older than the tickets, the terminals refuse to work until it's mended. It counts as damaged if it has lost one of its top-level fields, if a count is above 2^62, if two of its tickets share a number, or if one has a number that's still to be issued.

@@ -155,6 +155,11 @@ pub fn Book.tickets(self) -> List<Ticket> {
   ordered + left
 }
 
+// The tickets that the news calls lost.
+pub fn Book.lost_tickets(self) -> List<Ticket> {
+  @news.filter(event => event.outcome is :lost).map(event => event.ticket)
+}
+
 pub fn Book.take_news(edit self) -> List<Event> { replace(edit @news, []) }
 
 // Accepts a new order. Returns false if it's there already, so that a waiter can safely try again.

@@ -41,14 +41,16 @@ pub fn Rail.of(kitchen: Path, station: Str) -> Rail {
 pub fn Rail.create(kitchen: Path, station: Name) -> Rail {
   rail = Rail.of(kitchen, station)
   io.make_folders(rail.folder)
-
-  // `all` leaves out a link, so its drafts would never be shown. Nor can it follow one, since two
-  // stations in one folder would remove each other's tickets.
-  if file_details.metadata(rail.folder, follow: false)?.kind != :folder {
-    fail error.other("stations/{station} has to be a folder, and not a link")
-  }
-
+  rail.refuse_link()
   rail
+}
+
+// `all` leaves out a link, so its drafts would never be shown. Nor can it follow one, since two
+// stations in one folder would remove each other's tickets.
+fn Rail.refuse_link(self) {
+  if file_details.metadata(@folder, follow: false) is some(found) and found.kind != :folder {
+    fail error.other("stations/{@station} has to be a folder, and not a link")
+  }
 }
 
 // Includes the stations that have left the menu, which may still have tickets.
@@ -61,6 +63,24 @@ pub fn all(kitchen: Path) -> List<Rail> {
 pub fn has_work(kitchen: Path, station: Name) -> Bool {
   found = all(kitchen).first_where(each_rail => each_rail.station == station) else return false
   found.list().any(entry => entry.stage is :draft | :waiting | :cooking)
+}
+
+// Fails if a ticket's file has been moved to another station. It would otherwise pass for lost at
+// its own, and for litter at the other.
+pub fn check_place(kitchen: Path, held: Ticket) {
+  home = Rail.of(kitchen, held.recipe.station)
+  other =
+    all(kitchen).first_where(at => at.station != home.station and at.has(held.number)) else return
+  home.refuse_link()
+  if home.has(held.number) { return }
+  fail error.other(
+    "ticket #{held.number} belongs at {home.station}, but its file is at {other.station}, so move it back"
+  )
+}
+
+// Like `locate`, it can't miss a ticket that's being renamed.
+fn Rail.has(self, number: Int) -> Bool {
+  Stage.all.any(stage => @entered(number, stage) is not none)
 }
 
 fn file_name(number: Int, stage: Stage) -> Text { "{number}.{stage.name}" }

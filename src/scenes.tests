@@ -34,11 +34,12 @@ pub fn start_one(station: Str) {
 // part of the book and at each stage, but the file of #9 is gone, and #10 has been served.
 pub fn abandon_kitchen(folder: Str) {
   (fries, salad) = (recipe_json("fries"), recipe_json("salad"))
-  dishes = [(1, "fries"), (2, "fries"), (3, "fries"), (4, "salad"), (9, "salad")]
-    .map(((number, title)) => """
+  dishes = [(1, "fries"), (2, "fries"), (3, "fries"), (4, "salad"), (9, "salad")].map(
+    ((number, title)) => """
       \{"title":"{title}",
       "parts":[\{"recipe":{recipe_json(title)},"ticket":{ticket_json(number, title)}}]}
-      """)
+      """
+  )
 
   dropped = [5, 6, 7].map(number => "\{\"order\":\"t2\",\"ticket\":{ticket_json(number, "fries")}}")
   write_file("{folder}/menu.json", menu_json)
@@ -52,7 +53,9 @@ pub fn abandon_kitchen(folder: Str) {
       """,
   )
 
-  for name in ["1.done", "2.cooking", "3.waiting", "5.waiting", "6.withdrawn", "7.cooking", "10.done"] {
+  for name in [
+    "1.done", "2.cooking", "3.waiting", "5.waiting", "6.withdrawn", "7.cooking", "10.done",
+  ] {
     write_file("{folder}/stations/fryer/{name}", fries)
   }
 

@@ -8,7 +8,7 @@ import io
 import json
 import ./book { Book, Event }
 import ./menu { Menu }
-import ./rail { Rail }
+import ./rail { Entry, Rail }
 import ./ticket { Sighting, Ticket }
 
 pub unique type Turn {
@@ -31,9 +31,6 @@ pub fn Turn.begin(kitchen: Path, offered: Menu) -> Turn {
 
   lock = io.lock("{kitchen}/")
 
-  // If a station can't have a folder, that has to show before an order needs it.
-  for station, _ in offered.stations { _ = Rail.create(kitchen, station) }
-
   saved = io.read(book_file(kitchen)) catch io.Error { reason: :missing, .. } {
     json.encode(Book.new()).into_bytes()
   }
@@ -53,6 +50,11 @@ pub fn Turn.begin(kitchen: Path, offered: Menu) -> Turn {
   }
 
   turn.tidy_rails()
+
+  // If a station can't have a folder, that has to show before an order needs it. This comes after
+  // the check for moved tickets, since `mv` would put a renamed folder back inside a new one.
+  for station, _ in offered.stations { _ = Rail.create(kitchen, station) }
+
   turn.observe()
   turn.settle()
   turn
@@ -99,7 +101,11 @@ fn Turn.settle(edit self) {
     last rail.all returned rails and every at in rails { Rail.sync(at) returned _ }
   }
 
-  claim before rail.all(_) { rail.write_drafts returned _ }
+  claim before Turn.save(_) {
+    after rail.write_drafts(_, _) returned _ { rail.all returned _ }
+  }
+
+  claim before Rail.sync(_) { rail.write_drafts returned _ }
   claim before Turn.tidy_rails(_) { Turn.save returned _ }
 
   new_tickets = @book.settle(@now, @spare_life, held => {
@@ -124,11 +130,19 @@ fn Turn.settle(edit self) {
 
   prove every event in @book.unread() { (old @book).unread().has(event) or is_true_news(event) }
 
+  // A ticket that seems lost may have been moved since the turn began.
+  for held in @book.lost_tickets() { rail.check_place(@kitchen, held) }
   rail.write_drafts(@kitchen, new_tickets)
 
   // No power cut may undo a rename that the book or the waiter relies on, even if a station made
   // it.
-  for each_rail in rail.all(@kitchen) { each_rail.sync() }
+  rails = rail.all(@kitchen)
+  for done, each_rail in rails {
+    invariant every at in rails[..done] { Rail.sync(at) returned _ }
+
+    each_rail.sync()
+  }
+
   @save()
   @tidy_rails()
 }
@@ -154,9 +168,20 @@ fn Turn.tidy_rails(self) {
   claim before Rail.move(at, number, from, _) { from is :draft and is_booked(@book, at, number) }
   claim before Rail.remove(at, entry) { not is_booked(@book, at, entry.number) }
 
-  booked = Set.of(@book.tickets().map(held => (copy held.recipe.station[..], held.number)))
-  for each_rail in rail.all(@kitchen) {
-    for entry in each_rail.list() {
+  // A ticket's file is only taken for a stray copy once the ticket has been checked.
+  claim before Rail.remove(_, entry) {
+    every held in @book.tickets() {
+      if held.number == entry.number { is_checked(held) }
+    }
+  }
+
+  tickets = @book.tickets()
+  listings = rail.all(@kitchen).map(at => (at, at.list()))
+  check_places(@kitchen, tickets, listings)
+
+  booked = Set.of(tickets.map(held => (copy held.recipe.station[..], held.number)))
+  for (each_rail, entries) in listings {
+    for entry in entries {
       if booked.has((each_rail.station, entry.number)) {
         if entry.stage is :draft { _ = each_rail.move(entry.number, :draft, :waiting) }
       } else if entry.stage is not :draft and entry.number >= @book.next_ticket {
@@ -170,6 +195,34 @@ fn Turn.tidy_rails(self) {
     // Otherwise a power cut could hide a new ticket from its station until the next turn.
     each_rail.sync()
   }
+}
+
+// Checks each ticket whose number is listed at a station other than its own.
+fn check_places(kitchen: Path, tickets: [Ticket], listings: [(Rail, List<Entry>)]) {
+  claim if succeeds {
+    every listing in listings {
+      every entry in listing.1 {
+        every held in tickets {
+          if held.number == entry.number and held.recipe.station != listing.0.station {
+            is_checked(held)
+          }
+        }
+      }
+    }
+  }
+
+  for (at, entries) in listings {
+    numbers = Set.of(entries.map(entry => entry.number))
+    for held in tickets {
+      if held.recipe.station != at.station and numbers.has(held.number) {
+        rail.check_place(kitchen, held)
+      }
+    }
+  }
+}
+
+spec fn is_checked(held: Ticket) -> Bool {
+  any rail.check_place(_, checked) returned _ { checked == held }
 }
 
 // Withdrawing this ticket from its own station's rail ended that way.

@@ -30,6 +30,20 @@ grep -qF 'stations/grill has to be a folder, and not a link' out
 rm kitchen/stations/grill
 prints '#2 patty  waiting' chase order t3 burger
 
+# A refusal makes no new folder for `mv` to put the renamed one inside. Nor does a link in its place
+# get the tickets removed, once the menu has the new name.
+mv kitchen/stations/grill kitchen/stations/oven
+if chase show 2> out; then echo 'a moved ticket was accepted'; exit 1; fi
+grep -qF 'ticket #2 belongs at grill, but its file is at oven' out
+[ ! -e kitchen/stations/grill ]
+ln -s oven kitchen/stations/grill
+sed -i 's/grill/oven/' kitchen/menu.json
+if chase show 2> out; then echo 'a linked ticket was accepted'; exit 1; fi
+grep -qF 'stations/grill has to be a folder, and not a link' out
+rm kitchen/stations/grill
+mv kitchen/stations/oven kitchen/stations/grill
+prints '#2 patty  waiting at grill' chase show t3
+
 # A real disk keeps the cook's stamp: the second fries are timed from when they were finished, and
 # neither a chmod nor a backup makes the first fresh again.
 mkdir quick
