@@ -27,6 +27,7 @@ pub fn Turn.begin(kitchen: Path, offered: Menu) -> Turn {
 
   claim if succeeds { agrees_with_rails(result.book) }
 
+  claim never uses Book.take_news
   claim before io.read(_, _) { io.lock returned _ }
 
   lock = io.lock("{kitchen}/")

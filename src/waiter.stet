@@ -1,6 +1,6 @@
 // The waiters' commands. Each returns what to print, so that a slow reader can't hold up the lock.
 import io
-import ./book { Book }
+import ./book { Book, Event }
 import ./food { Name, Request }
 import ./forecast { Forecast }
 import ./menu { Menu }
@@ -15,13 +15,44 @@ fn begin(kitchen: Path, offered: Menu) -> Turn {
 
   claim if succeeds { agrees_with_rails(result.book) }
 
+  // None of the news is kept from the waiter.
+  claim if succeeds {
+    after Book.take_news(_) returned news { news.is_empty() or is_reported(news) }
+  }
+
   loop {
+    invariant after Book.take_news(_) returned taken { is_reported(taken) }
+
     var turn = Turn.begin(kitchen, offered)
     news = turn.book.take_news()
     if news.is_empty() { return turn }
     _ = take turn
-    for line in report.events(news).lines() { io.print_error("meanwhile: {line}") }
+    report_meanwhile(news)
   }
+}
+
+spec fn is_reported(news: [Event]) -> Bool {
+  any report_meanwhile(told) returned _ { told == news }
+}
+
+fn report_meanwhile(news: [Event]) {
+  claim if succeeds {
+    any report.events(told) returned listed {
+      told == news and every line in listed.lines() { is_printed(line) }
+    }
+  }
+
+  text = report.events(news)
+  lines = text.lines()
+  for at, line in lines {
+    invariant every done in lines[..at] { is_printed(done) }
+
+    io.print_error("meanwhile: {line}")
+  }
+}
+
+spec fn is_printed(line: Str) -> Bool {
+  any io.print_error(printed) returned _ { printed == "meanwhile: ".bytes + line.bytes }
 }
 
 fn forecast(turn: Turn, offered: Menu) -> Forecast {

@@ -2,7 +2,7 @@
 import server/scenarios { move_clock, remove_file, run_command, start_command, wait, write_file }
 import ./menu
 import ./samples { menu_json }
-import ./scenes { chase, cook_all, in_kitchen, refusal, start_one }
+import ./scenes { abandon_kitchen, chase, cook_all, in_kitchen, refusal, start_one }
 
 with scenarios
 
@@ -316,6 +316,59 @@ test "a spare whose file was removed is counted as waste, and never reused" {
     expect result.stderr == "meanwhile: lost  #1 fries  of t1, since its file is gone\n"
     expect result.stdout.contains("#2 fries  waiting")
     expect chase("show").ends_with("\nthrown away: 1 x fries")
+  })
+}
+
+test "a command says that it has passed on the fries of an order that a dead terminal canceled" {
+  in_kitchen(() => {
+    fries = `{"food":{"component":"fries","modifications":[]},"station":"fryer","seconds":180}`
+    for name in ["1.cooking", "2.waiting"] { write_file("stations/fryer/{name}", fries) }
+    write_file(
+      "book.json",
+      """
+        \{"stet_version":2,"next_ticket":3,
+        "orders":[\{"name":"t2","revision":1,"dishes":[\{"title":"fries",
+          "parts":[\{"recipe":{fries},"ticket":\{"number":2,"recipe":{fries}}}]}]}],
+        "dropped":[\{"order":"t1","ticket":\{"number":1,"recipe":{fries}}}],
+        "spares":[],"waste":\{},"closed_revision":1}
+        """,
+    )
+
+    result = run_command("show")
+    expect result.exit_code == 0
+    expect result.stdout == """
+      t2, revision 1: due in 3 min
+        fries       not ready
+          #1 fries  cooking at fryer
+
+      """
+    expect result.stderr == """
+      meanwhile: too late  #1 fries  of t1, since fryer had started it
+      meanwhile: caught    #2 fries  withdrawn from t2 before cooking
+      meanwhile: reused    #1 fries  from t1, for t2
+
+      """
+  })
+}
+
+test "every command reports each kind of thing that it finishes for an earlier one, once" {
+  in_kitchen(() => {
+    abandon_kitchen(".")
+    result =
+      run_command(each("show", "order t4 burger", "amend t1 burger", "cancel t1", "serve t1"))
+    expect result.stderr.starts_with("""
+      meanwhile: lost      #9 salad   of t1, since its file is gone
+      meanwhile: caught    #5 fries   withdrawn from t2 before cooking
+      meanwhile: caught    #6 fries   withdrawn from t2 before cooking
+      meanwhile: too late  #7 fries   of t2, since fryer had started it
+      meanwhile: binned    #8 salad   from t3, since it's too old to reuse
+      meanwhile: caught    #3 fries   withdrawn from t1 before cooking
+      meanwhile: reused    #7 fries   from t2, for t1
+      meanwhile: ordered   #11 salad  for t1
+
+      """)
+    expect result.stderr.count("meanwhile:") == 8
+    _ = chase("show")
   })
 }
 
