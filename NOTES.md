@@ -1,11 +1,7 @@
 # Notes
 
 ## Open questions about the spec
-- **May food that's still cooking be reused?** The spec only names finished components. Here it may, under the same rule of an exact match, since it will be finished anyway and would otherwise be cooked twice.
-- **How long does unwanted food stay fit to reuse?** The spec doesn't say. The menu has to give a time, and after that the food is binned.
-- **Does "every modification" mean the dish's or the component's?** Here it's the component's. So the steak of a steak-salad+no-nuts can come from a steak-frites, unless the menu lists no-nuts for steak too. A menu should list an allergy on every component that it affects.
-- **Should a command that's run again repeat its answer?** Here it doesn't. If the first answer was lost, `amend` doesn't give the delay or the waste again, and `serve` says that there's no such order, and not which tickets to plate.
-- **Who finishes the work of a terminal that dies or hangs?** Here it's the next terminal command, so until then an accepted order may not reach the cooks. A terminal that's stopped during its turn, as by Ctrl-Z, holds up the others with no message.
+None.
 
 ## Rules that must always hold
 1. A ticket is either caught before cooking or acknowledged as started, and never both.
@@ -13,7 +9,7 @@
 3. A dish is ready only when all of its components are finished, and are what the latest accepted order asks for.
 4. A guest never gets reused food unless every modification matches, and one portion never goes to two guests.
 5. Whatever an accepted order needs gets cooked, even if a terminal or a station dies or the power fails.
-6. Food that was started is served, kept as a spare or counted as waste. It never just disappears.
+6. Food that was started is served, kept as a spare or counted as waste. It never just disappears, except that removing an order from book.json, or deleting a ticket's file, may leave started food uncounted.
 7. No menu edit changes or removes a dish that a guest has ordered and still asks for.
 8. A spare is never reused once the menu's time has passed since it was finished.
 
@@ -25,12 +21,16 @@
 - An amended order keeps the matching tickets that are furthest along, and the dishes that are listed first get the best of them.
 - A station takes abandoned tickets first, and then the oldest. So a remake goes to the back, and never delays another order.
 - Started food is always finished, even if nobody wants it. If its cook leaves, another takes it over within 2 seconds of being free.
+- Food that's still cooking may be reused, as finished food may. Modifications are matched for each component, and not for the whole dish.
 - A spare goes to the oldest order whose own ticket for that food hasn't been started. Food is never taken from an order that still wants it.
 - Food's times are when its cook started it and finished it. Changing the files' permissions or owner, or hard-linking them, alters neither, and nor does a takeover. Food that an older build's station cooked may count as older than it is, but never as fresher than its file's change time.
-- A spare is binned by the first terminal command after it gets too old. Food that an order still wants is never binned.
+- A spare expires after the menu's `spare_seconds`, and is binned by the next terminal command. Food that an order still wants is never binned.
 - Times are rounded up to whole minutes. They assume the menu's number of cooks, and that a late cook is about to finish.
 - While a ticket in the book is missing from its own station's folder, but has a file in another's, each terminal command that uses the book exits with 1, and deletes and orders nothing. It names the ticket and both stations. If its own folder has it too, the other file is deleted.
 - A ticket whose file was removed is reported as lost, and ordered again if it's still wanted. It counts as waste only if it was a spare, since nothing else says that it was started.
+- A ticket's file whose number isn't in the book, as when its order was removed from book.json, is deleted even if it's cooking.
+- A command that's run again needn't repeat its answer. `amend` doesn't give the delay or the waste again, and `serve` says that there's no such order.
+- The next terminal command finishes a dead terminal's work, so until then an accepted order may not reach the cooks. A terminal that's stopped during its turn, as by Ctrl-Z, holds up the others with no message.
 - What a command finishes for an earlier one, or bins, goes to standard error after "meanwhile:".
 - Editing the menu doesn't change the tickets of open orders. So a cook can still start at a station that has left the menu, as long as it has an unfinished ticket. While the menu can't be read, no command starts.
 - A station's folder can't be a symbolic link. While a station on the menu has one, the terminals and that station refuse to work. So do the terminals if it leads a ticket in the book to another station's folder.
