@@ -357,6 +357,9 @@ fn Book.observe_spares<E>(edit self, locate: fn(Ticket) -> Sighting fails E) {
       @count(label) + count_left(spares[at..], label) == (old self).count(label)
     }
 
+    invariant tells_what_is_missing(@news, old @news)
+    invariant every kept in @spares { was_seen(kept.ticket) }
+
     if look_for(spare.ticket, locate) is :found(progress) {
       @keep_as_spare(spare, progress)
     } else {

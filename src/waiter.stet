@@ -21,8 +21,6 @@ fn begin(kitchen: Path, offered: Menu) -> Turn {
   }
 
   loop {
-    invariant after Book.take_news(_) returned taken { is_reported(taken) }
-
     var turn = Turn.begin(kitchen, offered)
     news = turn.book.take_news()
     if news.is_empty() { return turn }
