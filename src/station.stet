@@ -87,7 +87,8 @@ fn claim_waiting(at: Rail, number: Int) -> Held? {
 
   // Food that seemed to have started when it was ordered would be taken off too soon.
   claim before Rail.move(_, _, _, _) {
-    last stamp returned true and after stamp(_, _, _) returned _ { sync_stamp returned _ }
+    last stamp(_, _, :waiting) returned true
+      and after stamp(_, _, _) returned _ { sync_stamp returned _ }
   }
 
   held = try hold(at, number, :waiting)
@@ -173,7 +174,9 @@ fn wait_for_cook(edit input: io.Reader, number: Int) -> Bool {
 
 fn finish(at: Rail, take held: Held) {
   claim before Rail.move(_, number, from, _) {
-    number == (old held).ticket.number and from is :cooking and last stamp returned true
+    number == (old held).ticket.number
+      and from is :cooking
+      and last stamp(_, _, :cooking) returned true
   }
 
   claim before say(_) {
