@@ -248,20 +248,20 @@ pub fn Book.serve(edit self, name: Name) -> Order {
 }
 
 // Where a part is in the orders.
-data Place { order: Size, dish: Size, part: Size }
+data Slot { order: Size, dish: Size, part: Size }
 
-fn places(orders: [Order]) -> List<Place> {
-  claim every place: Place {
-    if ticket_at(orders, place) is not none { result.has(place) }
+fn slots(orders: [Order]) -> List<Slot> {
+  claim every slot: Slot {
+    if ticket_at(orders, slot) is not none { result.has(slot) }
   }
 
-  var all = List<Place>()
+  var all = List<Slot>()
   for i, order in orders {
     for j, dish in order.dishes {
       for k in 0..dish.parts.size {
         invariant is_listed_before(orders, all, i, j, k)
 
-        all.push(Place { order: i, dish: j, part: k })
+        all.push(Slot { order: i, dish: j, part: k })
       }
     }
   }
@@ -309,7 +309,7 @@ pub fn Book.observe<E>(edit self, locate: fn(Ticket) -> Sighting fails E) {
   prove every i, order in @orders {
     every j, dish in order.dishes {
       every k, part in dish.parts {
-        ticket_at(@orders, Place { order: i, dish: j, part: k }) == part.ticket
+        ticket_at(@orders, Slot { order: i, dish: j, part: k }) == part.ticket
       }
     }
   }
@@ -321,21 +321,21 @@ fn Book.observe_orders<E>(edit self, locate: fn(Ticket) -> Sighting fails E) {
   claim same_dishes(@orders, old @orders) and has_same_tickets(self, old self)
   claim tells_what_is_missing(@news, old @news)
   claim if succeeds {
-    every place: Place {
-      if ticket_at(@orders, place) is some(held) { was_seen(held) }
+    every slot: Slot {
+      if ticket_at(@orders, slot) is some(held) { was_seen(held) }
     }
   }
 
-  parts = places(@orders)
-  for at, place in parts {
+  parts = slots(@orders)
+  for at, slot in parts {
     invariant has_same_tickets(self, old self) and same_dishes(@orders, old @orders)
     invariant tells_what_is_missing(@news, old @news)
-    invariant every other: Place {
+    invariant every other: Slot {
       if ticket_at(@orders, other) is some(held) { was_seen(held) or parts[at..].has(other) }
     }
 
-    edit order = @orders[place.order]
-    edit part = order.dishes[place.dish].parts[place.part]
+    edit order = @orders[slot.order]
+    edit part = order.dishes[slot.dish].parts[slot.part]
     if part.ticket is some(held) {
       note(order.name, edit part, look_for(held, locate), edit @news)
     }
@@ -496,12 +496,12 @@ fn Book.reuse<E>(edit self, withdraw: fn(Ticket) -> Sighting fails E) {
   claim has_only_seen_progress(self, old self)
 
   @spares.sort_by(spare => spare.ticket.rank())
-  for place in places(@orders) {
+  for slot in slots(@orders) {
     invariant keeps_uncaught_tickets(@orders, old @orders)
       and has_only_seen_progress(self, old self)
 
-    edit order = @orders[place.order]
-    edit part = order.dishes[place.dish].parts[place.part]
+    edit order = @orders[slot.order]
+    edit part = order.dishes[slot.dish].parts[slot.part]
     offer_spare(order.name, edit part, edit @spares, edit @news, withdraw)
   }
 }

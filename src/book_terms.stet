@@ -199,18 +199,18 @@ spec fn tells_what_is_missing(news: [Event], earlier: [Event]) -> Bool {
   earlier.is_prefix_of(news) and every i in earlier.size..news.size { is_missing(news[i]) }
 }
 
-// ---- Places
+// ---- Slots
 
-spec fn ticket_at(orders: [Order], place: Place) -> Ticket? {
-  (try (try (try orders.get(place.order)).dishes.get(place.dish)).parts.get(place.part)).ticket
+spec fn ticket_at(orders: [Order], slot: Slot) -> Ticket? {
+  (try (try (try orders.get(slot.order)).dishes.get(slot.dish)).parts.get(slot.part)).ticket
 }
 
-spec fn is_listed_before(orders: [Order], all: [Place], i: Int, j: Int, k: Int) -> Bool {
-  every place: Place {
-    if ticket_at(orders, place) is not none
-        and (place.order < i
-          or (place.order == i and (place.dish < j or (place.dish == j and place.part < k)))) {
-      all.has(place)
+spec fn is_listed_before(orders: [Order], all: [Slot], i: Int, j: Int, k: Int) -> Bool {
+  every slot: Slot {
+    if ticket_at(orders, slot) is not none
+        and (slot.order < i
+          or (slot.order == i and (slot.dish < j or (slot.dish == j and slot.part < k)))) {
+      all.has(slot)
     }
   }
 }
