@@ -11,6 +11,7 @@ import ./ticket { Label, Progress, Sighting, Ticket, count_in }
 // No saved field has a default, or a book that had lost its orders would pass for an empty one.
 pub type Book {
   pub readonly next_ticket: Int,
+  next_place: Int,                      // the back of every station's line
   pub readonly orders: List<Order>,     // oldest first
   dropped: List<Leftover>,              // no longer wanted, and not yet chased
   pub readonly spares: List<Leftover>,  // no longer wanted, but started
@@ -26,10 +27,43 @@ pub type Book {
 pub Book is Json {
   is_saved = true
   skip news
+  version = 3
+
+  fn upgrade(take second: BookV2) -> Book {
+    for edit order in second.orders {
+      for edit dish in order.dishes {
+        for edit part in dish.parts {
+          if part.ticket is some(held) { part.join_line(held.number) }
+        }
+      }
+    }
+
+    Book {
+      next_ticket: second.next_ticket,
+      next_place: second.next_ticket,
+      orders: second.orders,
+      dropped: second.dropped,
+      spares: second.spares,
+      waste: second.waste,
+      closed_revision: second.closed_revision,
+    }
+  }
+}
+
+data BookV2 {
+  next_ticket: Int,
+  orders: List<Order>,
+  dropped: List<Leftover>,
+  spares: List<Leftover>,
+  waste: Map<Text, Int>,
+  closed_revision: Int,
+}
+
+pub BookV2 is Json {
   version = 2
 
-  fn upgrade(take first: BookV1) -> Book {
-    Book {
+  fn upgrade(take first: BookV1) -> BookV2 {
+    BookV2 {
       next_ticket: first.next_ticket,
       orders: first.orders,
       dropped: first.dropped,
@@ -77,7 +111,15 @@ pub Refusal is Shown {
 pub fn Book.new() -> Book {
   claim result.is_sound()
 
-  Book { next_ticket: 1, orders: [], dropped: [], spares: [], waste: Map(), closed_revision: 0 }
+  Book {
+    next_ticket: 1,
+    next_place: 1,
+    orders: [],
+    dropped: [],
+    spares: [],
+    waste: Map(),
+    closed_revision: 0,
+  }
 }
 
 // Reads a saved book. One that's damaged could still be valid JSON, so its numbers are checked.
@@ -86,6 +128,7 @@ pub fn Book.decode(saved: [u8]) -> Book {
 
   loaded = Book { ..json.decode_saved<Book>(saved), news: [] }
   check_numbers(loaded.tickets(), loaded.next_ticket)
+  check_line(loaded.orders.flat_map(order => order.parts()), loaded.next_place)
   loaded.check_counts()
   loaded
 }
@@ -95,7 +138,7 @@ const max_count = 1 << 62
 
 fn Book.check_counts(self) {
   revisions = @orders.map(order => order.revision)
-  for count in revisions + @waste.values() + [@next_ticket, @closed_revision] {
+  for count in revisions + @waste.values() + [@next_ticket, @next_place, @closed_revision] {
     if count > max_count { fail error.other("{count} is too large a count") }
   }
 }
@@ -122,6 +165,16 @@ fn check_numbers(tickets: [Ticket], next_ticket: Int) {
 
     if seen.has(held.number) { fail error.other("ticket #{held.number} is there twice") }
     seen.add(held.number)
+  }
+}
+
+fn check_line(parts: [Part], next_place: Int) {
+  var seen = Set<Int>()
+  for part in parts {
+    place = part.place else continue
+    if place >= next_place { fail error.other("place {place} hasn't been issued yet") }
+    if seen.has(place) { fail error.other("place {place} is there twice") }
+    seen.add(place)
   }
 }
 
@@ -410,10 +463,24 @@ pub fn Book.settle<E>(
 
   claim before Book.reuse(book, _) { has_fresh_spares(book, now, spare_life) }
 
+  @join_line()
   @chase(withdraw)
   @bin_stale_spares(now, spare_life)
   @reuse(withdraw)
   @order_remainder()
+}
+
+// Sends each part that has no place to the back, as listed.
+fn Book.join_line(edit self) {
+  for edit order in @orders {
+    for edit dish in order.dishes {
+      for edit part in dish.parts {
+        if part.place is not none { continue }
+        part.join_line(@next_place)
+        @next_place += 1
+      }
+    }
+  }
 }
 
 // A claim can't name a callback's calls, so they all go through here.

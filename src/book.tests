@@ -226,3 +226,41 @@ test "a saved book reads back, but not if any of its fields is missing" (steps: 
     expect Book.decode(damaged.json()) fails json.Error { .. }
   }
 }
+
+fn places_of(state: Book, name: Name) -> List<Int> {
+  state.order(name).parts().map(part => part.place else panic("a settled part has a place"))
+}
+
+test "components join the back as listed, and keep their places whatever fills them" {
+  var service = Service {}
+  for step in [Step.ask(:ann, :fries, false), :cook_everything, :ask(:bo, :steak, false)] {
+    service.take_step(step)
+  }
+
+  // The fries of bo become a spare, and then both of her tickets are lost.
+  service.take_step(:cancel(:ann, false))
+  var state = service.book
+  expect state.order("bo").tickets().map(held => held.number) == [2, 1]
+  expect places_of(state, "bo") == [2, 3]
+  state.observe(_ => :lost)
+  _ = state.amend("bo", requests("salad steak-frites+rare"), none)
+  _ = state.settle(Moment.epoch(), spare_life, _ => :lost)
+  expect places_of(state, "bo") == [4, 2, 3]
+}
+
+test "a book from before there were places has them by its tickets' numbers" {
+  fries = json.encode(requests("fries")[0].recipes[0])
+  dishes = [5, 0, 2].map(number => {
+    held = if number == 0 { "" } else { ",\"ticket\":\{\"number\":{number},\"recipe\":{fries}}" }
+    "\{\"title\":\"fries\",\"parts\":[\{\"recipe\":{fries}{held}}]}"
+  })
+
+  var state = Book.decode("""
+    \{"stet_version":2,"next_ticket":7,"dropped":[],"spares":[],"waste":\{},"closed_revision":0,
+    "orders":[\{"name":"t1","revision":2,"dishes":[{dishes.join(",")}]}]}
+    """)
+
+  _ = state.open("t2", requests("fries"))
+  _ = state.settle(Moment.epoch(), spare_life, _ => :lost)
+  expect (places_of(state, "t1"), places_of(state, "t2")) == ([5, 7, 2], [8])
+}

@@ -77,7 +77,7 @@ test "a book that's damaged or older than the tickets stops the terminals" {
   })
 }
 
-test "a book that's valid JSON is still refused if it would share a portion or a number" {
+test "a book that's valid JSON is still refused if it would share a portion, a number or a place" {
   in_kitchen(() => {
     _ = chase("order t1 fries")
     _ = chase("order t2 fries")
@@ -86,6 +86,8 @@ test "a book that's valid JSON is still refused if it would share a portion or a
     for (damaged, reason) in [
       (whole.replace(`"number":2`, `"number":1`), "ticket #1 is there twice"),
       (whole.replace(`"next_ticket":3`, `"next_ticket":2`), "ticket #2 hasn't been issued yet"),
+      (whole.replace(`"place":2`, `"place":1`), "place 1 is there twice"),
+      (whole.replace(`"next_place":3`, `"next_place":2`), "place 2 hasn't been issued yet"),
       (whole.replace(`"next_ticket":3,`, ""), `"next_ticket": is needed`),
     ] {
       write_file("book.json", damaged)

@@ -3,8 +3,13 @@ import json { Json }
 import ./food { Name, Recipe, Request }
 import ./ticket { Label, Progress, Ticket, count_in }
 
-// One component of one dish. A ticket is moved into a part and out of it, and never shared.
-pub type Part { pub readonly recipe: Recipe, pub readonly ticket: Ticket? }
+// One component of one dish. A ticket is moved into a part and out of it, and never shared. Its
+// place in its station's line outlasts them all, and is only none until it has joined that line.
+pub type Part {
+  pub readonly recipe: Recipe,
+  pub readonly place: Int?,
+  pub readonly ticket: Ticket?,
+}
   // Whether it's new, kept or reused, the food is exactly what was asked for.
   claim if @ticket is some(held) { held.recipe.food == @recipe.food }
   claim every method { @recipe == old @recipe }
@@ -34,10 +39,25 @@ pub fn Part.fill(edit self, take offered: Ticket) {
   @ticket = offered
 }
 
+pub fn Part.join_line(edit self, place: Int) { @place = place }
+
 pub fn Part.clear(edit self) { @ticket = none }
 
 pub fn Part.set_progress(edit self, progress: Progress) {
   if edit @ticket is some(held) { held.progress = progress }
+}
+
+// Takes over from the part that an earlier revision had for this food.
+fn Part.carry_on(edit self, take earlier: Part) {
+  require earlier.recipe.food == @recipe.food
+
+  @place = earlier.place
+  @ticket = earlier.ticket
+}
+
+// Sorts the parts that are most worth keeping first.
+fn Part.rank(self) -> (Int, Int) {
+  if @ticket is some(held) { held.rank() } else { (3, 0) }
 }
 
 pub fn Dish.is_ready(self) -> Bool {
@@ -54,7 +74,10 @@ fn Dish.new(request: Request) -> Dish {
   claim every part in result.parts { part.ticket is none }
   claim every label: Label { result.count(label) == 0 }
 
-  Dish { title: request.title, parts: request.recipes.map(recipe => Part { recipe, ticket: none }) }
+  Dish {
+    title: request.title,
+    parts: request.recipes.map(recipe => Part { recipe, place: none, ticket: none }),
+  }
 }
 
 // What it was ordered as, whatever the menu says now.
@@ -90,7 +113,7 @@ pub fn Order.new(name: Name, revision: Int, requests: [Request]) -> Order {
   Order { name, revision, dishes: requests.map(request => Dish.new(request)) }
 }
 
-// Replaces the dishes, keeps the best of the tickets that still fit, and returns the others.
+// Replaces the dishes, keeps the best of the parts that still fit, and returns the others' tickets.
 pub fn Order.amend(edit self, requests: [Request]) -> List<Ticket> {
   claim @name == old @name and is_order_for(self, requests)
   claim every label: Label {
@@ -101,18 +124,18 @@ pub fn Order.amend(edit self, requests: [Request]) -> List<Ticket> {
     if @holds(held) { (old self).holds(held) }
   }
 
-  var unused = @tickets().sorted_by(held => held.rank())
+  var unused = @parts().sorted_by(part => part.rank())
   @dishes = requests.map(request => Dish.new(request))
   for edit dish in @dishes {
-    invariant every held in unused { (old self).holds(held) }
-
     for edit part in dish.parts {
-      if unused.find_where(held => part.accepts(held)) is some(at) { part.fill(unused.remove(at)) }
+      if unused.find_where(had => had.recipe.food == part.recipe.food) is some(at) {
+        part.carry_on(unused.remove(at))
+      }
     }
   }
 
   @revision += 1
-  unused
+  unused.filter_map(part => part.ticket)
 }
 
 pub fn Order.asks_for(self, requests: [Request]) -> Bool {
@@ -122,6 +145,8 @@ pub fn Order.asks_for(self, requests: [Request]) -> Bool {
 }
 
 pub fn Order.is_ready(self) -> Bool { @dishes.all(dish => dish.is_ready()) }
+
+pub fn Order.parts(self) -> List<Part> { @dishes.flat_map(dish => copy dish.parts) }
 
 pub fn Order.tickets(self) -> List<Ticket> {
   claim every label: Label { count_in(result, label) == @count(label) }

@@ -29,7 +29,7 @@ test "a dish is ready once its last component is done" {
 }
 
 test "a saved part whose ticket is for other food can't be read" {
-  var part = Part { recipe: ticket_for("fries").recipe, ticket: ticket_for("fries") }
+  var part = Part { recipe: ticket_for("fries").recipe, place: 1, ticket: ticket_for("fries") }
   saved = json.encode(part)
   expect json.try_decode<Part>(saved) == part
   (before, some(after)) = saved.cut_text("fries") else panic("it names its food")
