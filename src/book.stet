@@ -635,7 +635,7 @@ fn Book.order_remainder(edit self) -> List<Ticket> {
         invariant every i in 0..part_at { dish.parts[i].ticket is not none }
 
         if part.ticket is not none { continue }
-        new = Ticket { number: @next_ticket, recipe: part.recipe }
+        new = Ticket { number: @next_ticket, recipe: part.recipe, place: part.place }
         @next_ticket += 1
         part.fill(new)
         @news.push(Event { order: order.name, ticket: new, outcome: :ordered })

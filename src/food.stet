@@ -25,7 +25,7 @@ pub data Food { component: Name, modifications: List<Name> }
 // menu doesn't change what was accepted.
 pub data Recipe { food: Food, station: Name, seconds: Seconds }
 
-pub Recipe is Json { is_saved = true }
+pub Recipe is Json
 
 // A dish that a waiter asked for, split into its components.
 pub data Request { title: Text, recipes: List<Recipe> }

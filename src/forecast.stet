@@ -13,7 +13,7 @@ fn is_sooner(a: Duration, b: Duration) -> Bool { a < b }
 // `tickets` has to include the spares, since food that nobody wants still keeps a cook busy.
 pub fn Forecast.new(tickets: [Ticket], stations: Map<Name, Station>, now: Moment) -> Forecast {
   var time_left = Map<Int, Duration>(), busy_cooks = Map<Name, Heap<Duration>>()
-  for held in tickets.sorted_by(each_ticket => each_ticket.rank()) {
+  for held in tickets.sorted_by(each_ticket => each_ticket.rank_in_line()) {
     var left = held.time_left(now)
     if held.progress is not :done(_) {
       edit busy = busy_cooks.get_or_insert(held.recipe.station, Heap())

@@ -37,7 +37,7 @@ test "an order puts a ticket for each component on its station's rail" {
           #3 salad         waiting at larder
       """
     expect read_file("stations/grill/1.waiting")
-      == `{"food":{"component":"steak","modifications":["rare"]},"station":"grill","seconds":480}`
+      == `{"food":{"component":"steak","modifications":["rare"]},"station":"grill","seconds":480,"place":1}`
     expect chase("show t4") == chase("show")
   })
 }

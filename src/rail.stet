@@ -231,17 +231,17 @@ spec fn has_written(new: Ticket, file: Path) -> Bool {
   any write_draft(_, written) returned path { written == new and identical(path, file) }
 }
 
-// A cook reads nothing but this file, so it has to have the very recipe of its ticket.
+// A cook reads nothing but this file, so it has to have the very recipe and place of its ticket.
 fn write_draft(kitchen: Path, new: Ticket) -> Path {
   claim io.save.calls.size <= 1
   claim if succeeds {
     identical(result, Rail.of(kitchen, new.recipe.station).file(new.number, :draft))
       and any io.save(path, contents, _) returned _ {
-        identical(path, result) and json.spells(contents, new.recipe)
+        identical(path, result) and json.spells(contents, new.slip())
       }
   }
 
   file = Rail.create(kitchen, new.recipe.station).file(new.number, :draft)
-  io.save(file, json.encode(new.recipe), durable: false)
+  io.save(file, json.encode(new.slip()), durable: false)
   file
 }

@@ -9,9 +9,8 @@ import file_watch
 import io
 import json
 import tasks
-import ./food { Recipe }
-import ./rail { Rail, Stage }
-import ./ticket { Ticket }
+import ./rail { Entry, Rail, Stage }
+import ./ticket { Slip, Ticket }
 
 pub data Options {
   timer: Bool,       // read no input, and finish each ticket after its time on the menu
@@ -35,8 +34,8 @@ fn hold(at: Rail, number: Int, stage: Stage) -> Held? {
   claim before io.open_to_write(opened, _, _) { identical(opened, at.file(number, stage)) }
   claim if succeeds and result is some(held) {
     any io.File.read_all(_) returned read_back {
-      every written: Recipe {
-        if json.spells(read_back, written) { held.ticket.recipe == written }
+      every written: Slip {
+        if json.spells(read_back, written) { held.ticket.recipe == written.recipe.value }
       }
     }
   }
@@ -48,11 +47,11 @@ fn hold(at: Rail, number: Int, stage: Stage) -> Held? {
 
   file.lock(0s) catch io.Error { reason: :busy, .. } { return none }
   contents = file.read_all()
-  recipe = json.decode<Recipe>(contents) catch _ {
+  slip = json.decode<Slip>(contents) catch _ {
     fail error.other("the file {file.name} is damaged. Remove it, and it will be ordered again")
   }
 
-  Held { ticket: Ticket { number, recipe }, file }
+  Held { ticket: slip.ticket(number), file }
 }
 
 // Records the time at which the food is started or finished. Returns false if the ticket has left
@@ -112,23 +111,57 @@ fn take_over(at: Rail, number: Int) -> Held? {
   held
 }
 
-// Takes an abandoned ticket if there is one, and otherwise the one that has waited longest.
-fn take_next(at: Rail) -> Held? {
+// Returns none if the ticket is no longer waiting.
+fn read_place(at: Rail, number: Int) -> Int? {
+  contents = io.read(at.file(number, :waiting)) catch io.Error { reason: :missing, .. } {
+    return none
+  }
+
+  // A damaged file is reported when its turn comes, so that it doesn't hold up those before it.
+  slip = json.decode<Slip>(contents) catch _ { return number }
+  slip.ticket(number).place_in_line()
+}
+
+data Waiting { number: Int, place: Int }
+
+// Lists the waiting tickets, earliest place first. A ticket's place never changes, so only those
+// that weren't in the last line are read.
+fn line_up(at: Rail, entries: [Entry], last_line: [Waiting]) -> List<Waiting> {
+  known = Map.of(last_line, seen => (seen.number, seen.place))
+  var line = List<Waiting>()
+  for entry in entries {
+    if entry.stage is not :waiting { continue }
+    place = known.get(entry.number) else read_place(at, entry.number) else continue
+    line.push(Waiting { number: entry.number, place })
+  }
+
+  line.sort_by(waiting => waiting.place)
+  line
+}
+
+// Takes an abandoned ticket if there is one, and otherwise the waiting one with the earliest place.
+fn take_next(at: Rail, edit line: List<Waiting>) -> Held? {
   entries = at.list()
   for entry in entries {
     if entry.stage is :cooking and take_over(at, entry.number) is some(held) { return held }
   }
 
-  for entry in entries {
-    if entry.stage is :waiting and claim_waiting(at, entry.number) is some(held) { return held }
+  line = line_up(at, entries, line)
+  for waiting in line {
+    if claim_waiting(at, waiting.number) is some(held) { return held }
   }
 
   none
 }
 
-fn wait_for_ticket(at: Rail, edit watch: file_watch.TreeWatch, until_idle: Bool) -> Held? {
+fn wait_for_ticket(
+  at: Rail,
+  edit watch: file_watch.TreeWatch,
+  edit line: List<Waiting>,
+  until_idle: Bool,
+) -> Held? {
   loop {
-    if take_next(at) is some(held) { return held }
+    if take_next(at, edit line) is some(held) { return held }
     if until_idle { return none }
     tasks.limit_waits(takeover_check, () => wait_for_rename(edit watch))
   }
@@ -211,14 +244,14 @@ pub fn work(at: Rail, options: Options) {
   }
 
   // The watch begins before the first listing, so that no ticket can arrive unseen between the two.
-  var watch = file_watch.watch_tree(at.folder, []), input = io.stdin()
+  var watch = file_watch.watch_tree(at.folder, []), input = io.stdin(), line = List<Waiting>()
   loop {
     if not options.timer {
       say("press Enter for the next ticket")
       if input.read_line() is none { return }
     }
 
-    held = wait_for_ticket(at, edit watch, options.until_idle) else return
+    held = wait_for_ticket(at, edit watch, edit line, options.until_idle) else return
     announce(at, held.ticket)
     if options.timer {
       wait_for_timer(held.ticket)

@@ -180,11 +180,13 @@ fn Turn.tidy_rails(self) {
   listings = rail.all(@kitchen).map(at => (at, at.list()))
   check_places(@kitchen, tickets, listings)
 
-  booked = Set.of(tickets.map(held => (copy held.recipe.station[..], held.number)))
+  booked =
+    Map.of(tickets, held => ((copy held.recipe.station[..], held.number), held.place_in_line()))
   for (each_rail, entries) in listings {
+    var drafts = List<(Int, Int)>()
     for entry in entries {
-      if booked.has((each_rail.station, entry.number)) {
-        if entry.stage is :draft { _ = each_rail.move(entry.number, :draft, :waiting) }
+      if booked.get((each_rail.station, entry.number)) is some(place) {
+        if entry.stage is :draft { drafts.push((place, entry.number)) }
       } else if entry.stage is not :draft and entry.number >= @book.next_ticket {
         // Its number would be used again, and then its food would pass for another's.
         fail error.other("book.json is older than ticket #{entry.number} at {each_rail.station}")
@@ -192,6 +194,9 @@ fn Turn.tidy_rails(self) {
         each_rail.remove(entry)
       }
     }
+
+    // An idle cook takes the first that appears, so they appear in the order of their places.
+    for (_, number) in drafts.sorted() { _ = each_rail.move(number, :draft, :waiting) }
 
     // Otherwise a power cut could hide a new ticket from its station until the next turn.
     each_rail.sync()

@@ -1,4 +1,5 @@
 // A ticket asks a station for one portion of one component.
+import format
 import json { Json }
 import ./food { Recipe }
 
@@ -6,9 +7,27 @@ pub type Progress = waiting | cooking(since: Moment) | done(since: Moment)
 
 // The progress isn't saved. The name of the ticket's file is the only record of it, so the two can
 // never disagree.
-pub data Ticket { number: Int, recipe: Recipe, progress: Progress = :waiting }
+pub data Ticket {
+  number: Int,
+  recipe: Recipe,
+  place: Int? = none,  // of the part that it was issued for, unless an older build issued it
+  progress: Progress = :waiting,
+}
 
 pub Ticket is Json { skip progress }
+
+// What's written in a ticket's file, which is all that a cook reads.
+pub data Slip { recipe: format.Flat<Recipe>, place: Int? }
+
+pub Slip is Json { is_saved = true }
+
+pub fn Ticket.slip(self) -> Slip { Slip { recipe: format.Flat(@recipe), place: @place } }
+
+pub fn Slip.ticket(take self, number: Int) -> Ticket {
+  Ticket { number, recipe: @recipe.value, place: @place }
+}
+
+pub fn Ticket.place_in_line(self) -> Int { @place else @number }
 
 pub fn Ticket.is_started(self) -> Bool { @progress is not :waiting }
 
@@ -29,6 +48,11 @@ pub fn Ticket.rank(self) -> (Int, Int) {
     :cooking(_) => (1, @number)
     :waiting => (2, @number)
   }
+}
+
+// Like `rank`, but waiting tickets come in the order that cooks take them.
+pub fn Ticket.rank_in_line(self) -> (Int, Int) {
+  if @is_started() { @rank() } else { (2, @place_in_line()) }
 }
 
 pub fn Ticket.title(self) -> Text { "#{@number} {@recipe.food.title()}" }

@@ -1,0 +1,64 @@
+// Places in line, as waiters and cooks see them.
+import sim
+import server/scenarios { remove_file, run_command, write_file }
+import ./scenes { chase, cook_all, in_kitchen }
+
+with scenarios
+
+// Has one cook finish all that a station has, and returns the numbers in the order they were taken.
+fn cooking_order(station: Str) -> List<Int> {
+  cook_all(station).lines().filter(row => not row.starts_with("done")).map(row => number_in(row))
+}
+
+fn number_in(row: Str) -> Int {
+  (_, some(rest)) = row.cut('#') else panic("the row names a ticket")
+  rest.cut(' ').0.to_int() else panic("a number follows the sign")
+}
+
+test "a lost ticket's replacement is timed and cooked in its place" {
+  in_kitchen(() => {
+    for name in ["t1", "t2", "t3"] { _ = chase("order {name} fries") }
+    remove_file("stations/fryer/2.waiting")
+    expect run_command("show t2").stdout.starts_with("t2, revision 1: due in 6 min")
+    expect chase("show t3").starts_with("t3, revision 1: due in 9 min")
+    expect cooking_order("fryer") == [1, 4, 3]
+  })
+}
+
+// Leaves #2 in the second place and #3 in the first.
+fn order_two_out_of_turn() {
+  for name in ["t1", "t2"] { _ = chase("order {name} fries") }
+  remove_file("stations/fryer/1.waiting")
+  expect run_command("show").stderr.contains("ordered  #3")
+}
+
+test "wherever a cook comes free while tickets are shown, the earliest of them is started" {
+  in_kitchen(() => {
+    order_two_out_of_turn()
+    _ = chase("amend t1 fries fries")
+
+    // They're ordered again as #5, #6 and #7, in the first, third and second places.
+    for number in 2..=4 { remove_file("stations/fryer/{number}.waiting") }
+    operation = each(1..=260)
+    (_, cook) = sim.pause_at_file_operation(
+      operation,
+      1m,
+      () => run_command("show"),
+      _ => run_command("station fryer --until-idle", input: "\n5\n\n").stdout,
+    )
+
+    if operation == 260 { expect cook is none }  // So no operation was left out.
+    started = (cook else "").lines().filter(row => row.starts_with("started"))
+    expect [5, 7][..started.size] == started.map(row => number_in(row))
+  })
+}
+
+test "a damaged ticket doesn't hold up those before it" {
+  in_kitchen(() => {
+    order_two_out_of_turn()
+    write_file("stations/fryer/2.waiting", "fries")
+    result = run_command("station fryer --timer --until-idle")
+    expect result.stdout == "started #3 fries\ndone #3 fries\n"
+    expect result.exit_code == 1 and result.stderr.contains("2.waiting is damaged")
+  })
+}
