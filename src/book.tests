@@ -2,13 +2,14 @@
 import ./samples { requests }
 
 // What each choice needs is written out here, so that the rules don't depend on the menu's code.
-table Choice     | dishes: Str                 | foods: Str {
-  fries          | "fries"                     | "fries"
-  unsalted       | "fries+no-salt"             | "fries+no-salt"
-  two_fries      | "fries fries"               | "fries fries"
-  steak          | "steak-frites+rare"         | "steak+rare fries"
-  unsalted_steak | "steak-frites+rare+no-salt" | "steak+no-salt+rare fries+no-salt"
-  steak_and_side | "steak-salad+rare fries"    | "steak+rare salad fries"
+table Choice     | dishes: Str                         | foods: Str {
+  fries          | "fries"                             | "fries"
+  unsalted       | "fries+no-salt"                     | "fries+no-salt"
+  two_fries      | "fries fries"                       | "fries fries"
+  steak          | "steak-frites+rare"                 | "steak+rare fries"
+  unsalted_steak | "steak-frites+rare+no-salt"         | "steak+no-salt+rare fries+no-salt"
+  steak_and_side | "steak-salad+rare fries"            | "steak+rare salad fries"
+  three_sides    | "fries+no-salt fries fries+no-salt" | "fries+no-salt fries fries+no-salt"
 }
 
 type Guest = ann | bo | cy
@@ -263,4 +264,71 @@ test "a book from before there were places has them by its tickets' numbers" {
   _ = state.open("t2", requests("fries"))
   _ = state.settle(Moment.epoch(), spare_life, _ => :lost)
   expect (places_of(state, "t1"), places_of(state, "t2")) == ([5, 7, 2], [8])
+}
+
+// A component as the ticket's words have it. `joined` stands for its place.
+data Diner { guest: Text, food: Text, joined: Int }
+
+type Lines { diners: List<Diner> = [], count: Int = 0 }
+
+fn station_of(food: Str) -> Str {
+  if food.starts_with("steak") { "grill" } else if food == "salad" { "larder" } else { "fryer" }
+}
+
+// `stages` has how far along each of the guest's components is, as listed.
+fn Lines.ask(edit self, guest: Str, foods: [Str], stages: [(Int, Int)]) {
+  had = @diners.filter(diner => diner.guest == guest)
+  var left = range_of(had.size).sorted_by(i => (stages[i], had[i].joined)).map(i => had[i])
+  var kept = List<Diner?>()
+  for food in foods {
+    kept.push(left.find_where(diner => diner.food == food).map(i => left.remove(i)))
+  }
+
+  left.sort_by(diner => diner.joined)
+  @diners.retain(diner => diner.guest != guest)
+  for i, food in foods {
+    joined = if kept[i] is some(diner) {
+      diner.joined
+    } else if left.find_where(diner => station_of(diner.food) == station_of(food)) is some(at) {
+      left.remove(at).joined
+    } else {
+      @count += 1
+      @count
+    }
+
+    @diners.push(Diner { guest, food, joined })
+  }
+}
+
+fn range_of(size: Int) -> List<Int> { List.filled_by(size, i => i) }
+
+fn Service.stages(self, name: Name) -> List<(Int, Int)> {
+  found = @book.orders.first_where(order => order.name == name) else return []
+  found.tickets().map(held => match @locate(held.number) {
+    :found(:done(_)) => (0, held.number)
+    :found(:cooking(_)) => (1, held.number)
+    else => (2, 0)
+  })
+}
+
+test "through any service, each component is where a plain model of the lines has it" (
+  steps: List<Step>,
+) {
+  var service = Service {}, lines = Lines {}
+  for step in steps {
+    if step is :ask(guest, choice, _) and service.accepted.get(guest.name) != choice {
+      lines.ask(guest.name, choice.foods.words().list(), service.stages(guest.name))
+    }
+
+    service.take_step(step)
+    for order in service.book.orders {
+      expected = lines.diners.filter(diner => diner.guest == order.name).map(diner => diner.joined)
+      expect places_of(service.book, order.name) == expected
+      for at, held in order.tickets() {
+        if not held.is_started() { expect held.place_in_line() == expected[at] }
+      }
+    }
+
+    lines.diners.retain(diner => service.accepted.has(diner.guest))
+  }
 }

@@ -1,7 +1,8 @@
 // Places in line, as waiters and cooks see them.
 import sim
 import server/scenarios { remove_file, run_command, write_file }
-import ./scenes { chase, cook_all, in_kitchen }
+import ./samples { menu_json }
+import ./scenes { chase, cook_all, in_kitchen, start_one }
 
 with scenarios
 
@@ -60,5 +61,57 @@ test "a damaged ticket doesn't hold up those before it" {
     result = run_command("station fryer --timer --until-idle")
     expect result.stdout == "started #3 fries\ndone #3 fries\n"
     expect result.exit_code == 1 and result.stderr.contains("2.waiting is damaged")
+  })
+}
+
+test "a guest who changes her steak keeps her place, and only her extra dish joins the back" {
+  in_kitchen(() => {
+    _ = chase("order t1 steak-frites+rare")
+    for name in ["t2", "t3"] { _ = chase("order {name} steak-frites+well-done") }
+    was_started = each(false, true)
+    if was_started { start_one("grill") }
+    _ = chase("amend t1 steak-frites+medium burger")
+    expect cooking_order("grill") == if was_started { [1, 7, 3, 5, 8] } else { [7, 3, 5, 8] }
+    expect cooking_order("fryer") == [2, 4, 6, 10]
+  })
+}
+
+test "the earliest place goes to the first listed, and one that's left over is gone" {
+  in_kitchen(() => {
+    _ = chase("order t1 fries")
+    _ = chase("order t2 fries")
+    _ = chase("amend t1 fries fries")
+    _ = chase("order t3 fries")
+    _ = chase("amend t1 fries+no-salt")
+    _ = chase("amend t1 fries+no-salt fries")
+    expect cooking_order("fryer") == [5, 2, 4, 6]
+  })
+}
+
+test "an order keeps the waiting ticket that's earliest in line, and lists the rest by number" {
+  in_kitchen(() => {
+    _ = chase("order t1 fries fries fries")
+    for number in [2, 1] {
+      remove_file("stations/fryer/{number}.waiting")
+      _ = run_command("show")
+    }
+
+    // The line is now #5, #4, #3.
+    expect chase("amend t1 fries").starts_with("""
+      caught  #3 fries  withdrawn from t1 before cooking
+      caught  #4 fries  withdrawn from t1 before cooking
+      t1, revision 2
+      """)
+    expect cooking_order("fryer") == [5]
+  })
+}
+
+test "a place isn't passed to another station" {
+  in_kitchen(() => {
+    _ = chase("order t1 fries")
+    write_file("menu.json", menu_json.replace("fryer", "wok"))
+    _ = chase("order t2 fries")
+    _ = chase("amend t1 fries+no-salt")
+    expect cooking_order("wok") == [2, 3]
   })
 }

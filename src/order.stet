@@ -57,7 +57,7 @@ fn Part.carry_on(edit self, take earlier: Part) {
 
 // Sorts the parts that are most worth keeping first.
 fn Part.rank(self) -> (Int, Int) {
-  if @ticket is some(held) { held.rank() } else { (3, 0) }
+  if @ticket is some(held) { held.rank_in_line() } else { (3, 0) }
 }
 
 pub fn Dish.is_ready(self) -> Bool {
@@ -134,8 +134,27 @@ pub fn Order.amend(edit self, requests: [Request]) -> List<Ticket> {
     }
   }
 
+  @pass_on_places(unused)
   @revision += 1
-  unused.filter_map(part => part.ticket)
+  unused.filter_map(part => part.ticket).sorted_by(held => held.rank())
+}
+
+// Gives the places of these parts to new ones at the same station, the earliest to the first
+// listed.
+fn Order.pass_on_places(edit self, given_up: [Part]) {
+  var vacant = Map<Name, List<Int>>()
+  for part in given_up {
+    if part.place is some(place) { vacant.get_or_insert(part.recipe.station, []).push(place) }
+  }
+
+  for _, edit places in vacant { places.sort_with((a, b) => a > b) }
+  for edit dish in @dishes {
+    for edit part in dish.parts {
+      if part.place is none and edit vacant.get(part.recipe.station) is some(places) {
+        part.place = places.pop()
+      }
+    }
+  }
 }
 
 pub fn Order.asks_for(self, requests: [Request]) -> Bool {
