@@ -1,6 +1,7 @@
 // What a waiter sees.
 import unicode
 import ./book { Book, Event, Outcome }
+import ./food { Name }
 import ./forecast { Forecast }
 import ./menu { Menu }
 import ./order { Order }
@@ -64,9 +65,19 @@ pub fn waste(news: [Event]) -> Text {
 }
 
 pub fn delay(minutes_before: Int, minutes_after: Int) -> Text {
+  "delay: {difference(minutes_before, minutes_after)}\n"
+}
+
+// Says nothing of an order whose time is as it was.
+pub fn delay_for(name: Name, minutes_before: Int, minutes_after: Int) -> Text {
+  if minutes_after == minutes_before { return "" }
+  "delay for {name}: {difference(minutes_before, minutes_after)}\n"
+}
+
+fn difference(minutes_before: Int, minutes_after: Int) -> Text {
   change = minutes_after - minutes_before
-  if change == 0 { return "delay: none\n" }
-  if change > 0 { "delay: {change} min more\n" } else { "delay: {-change} min less\n" }
+  if change == 0 { return "none" }
+  if change > 0 { "{change} min more" } else { "{-change} min less" }
 }
 
 pub fn order_status(shown: Order, expected: Forecast) -> Text {

@@ -1,6 +1,7 @@
 // Helpers for the tests that run the real main on a simulated machine.
 import json
 import server/scenarios { run_command, wait, write_file }
+import ./food { Recipe }
 import ./main
 import ./samples { menu_json, requests }
 
@@ -61,6 +62,42 @@ pub fn abandon_kitchen(folder: Str) {
 
   for name in ["4.draft", "8.done"] { write_file("{folder}/stations/larder/{name}", salad) }
   wait(10m)
+}
+
+// Fills the kitchen as the build before places would have, with orders t1, t2 and so on, which have
+// one dish each. Their tickets, and then t3's spares, are numbered from 1, and have these stages.
+pub fn write_old_kitchen(dishes: Str, spares: Str, stages: Str) {
+  var count = 0, orders = List<Text>()
+  for at, request in requests(dishes) {
+    parts = request.recipes.map(recipe => {
+      held = write_old_ticket(edit count, recipe, stages)
+      "\{\"recipe\":{json.encode(recipe)},\"ticket\":{held}}"
+    })
+
+    orders.push("""
+      \{"name":"t{at + 1}","revision":1,
+      "dishes":[\{"title":"{request.title}","parts":[{parts.join(",")}]}]}
+      """)
+  }
+
+  left = requests(spares).map(request => {
+    "\{\"order\":\"t3\",\"ticket\":{write_old_ticket(edit count, request.recipes[0], stages)}}"
+  })
+
+  write_file(
+    "book.json",
+    """
+      \{"stet_version":2,"next_ticket":{count + 1},"orders":[{orders.join(",")}],
+      "dropped":[],"spares":[{left.join(",")}],"waste":\{},"closed_revision":0}
+      """,
+  )
+}
+
+fn write_old_ticket(edit count: Int, recipe: Recipe, stages: Str) -> Text {
+  stage = stages.words().get(count) else "waiting"
+  count += 1
+  write_file("stations/{recipe.station}/{count}.{stage}", json.encode(recipe))
+  "\{\"number\":{count},\"recipe\":{json.encode(recipe)}}"
 }
 
 fn recipe_json(dish: Str) -> Text { json.encode(requests(dish)[0].recipes[0]) }

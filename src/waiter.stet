@@ -57,6 +57,29 @@ fn forecast(turn: Turn, offered: Menu) -> Forecast {
   Forecast.new(turn.book.tickets(), offered.stations, turn.now)
 }
 
+// How many minutes each order is due in, oldest first. A change that's compared with this opens and
+// closes none, so the positions are the same afterward.
+fn due_times(turn: Turn, offered: Menu) -> List<Int> {
+  expected = forecast(turn, offered)
+  turn.book.orders.map(each_order => expected.minutes(each_order))
+}
+
+// Shows each order that was changed with its delay, and then what that did to the other tables.
+fn effects(turn: Turn, offered: Menu, changed: Set<Name>, due_before: [Int]) -> Text {
+  expected = forecast(turn, offered)
+  var own = "", others = ""
+  for at, shown in turn.book.orders {
+    due = expected.minutes(shown)
+    if changed.has(shown.name) {
+      own.add(report.order_status(shown, expected) + report.delay(due_before[at], due))
+    } else {
+      others.add(report.delay_for(shown.name, due_before[at], due))
+    }
+  }
+
+  own + others
+}
+
 const unchanged = "nothing has changed, since the order has these dishes already\n"
 
 // A dish that the order has stays as it was ordered, and only the others go by today's menu.
@@ -145,17 +168,16 @@ pub fn amend(kitchen: Path, offered: Menu, name: Name, dishes: [Text], seen: Int
 
   var turn = begin(kitchen, offered)
   requests = requests_for(dishes, turn.book.dishes(name), offered)
-  minutes_before = forecast(turn, offered).minutes(turn.book.order(name))
+  due_before = due_times(turn, offered)
   is_changed = turn.book.amend(name, requests, seen)
   turn.accept()
 
   news = turn.book.take_news()
-  amended = turn.book.order(name)
-  expected = forecast(turn, offered)
-  status = report.order_status(amended, expected)
-  if not is_changed { return unchanged + status }
-  delay = report.delay(minutes_before, expected.minutes(amended))
-  report.events(news) + status + delay + report.waste(news)
+  if not is_changed {
+    return unchanged + report.order_status(turn.book.order(name), forecast(turn, offered))
+  }
+
+  report.events(news) + effects(turn, offered, Set.of([name]), due_before) + report.waste(news)
 }
 
 pub fn cancel(kitchen: Path, offered: Menu, name: Name) -> Text {

@@ -247,6 +247,8 @@ test "finished food goes to the oldest order that wants exactly the same" {
         fries+no-salt       not ready
           #2 fries+no-salt  waiting at fryer
       delay: none
+      delay for t3: 14 min less
+      delay for t4: 8 min less
       wasted: nothing
       """
     expect cook_all("grill").lines().filter(line => line.starts_with("done"))
