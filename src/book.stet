@@ -89,12 +89,13 @@ pub data Leftover { order: Name, ticket: Ticket }
 
 // Something that happened to one of an order's tickets.
 pub data Event { order: Name, ticket: Ticket, outcome: Outcome }
-pub type Outcome = ordered | caught | too_late | reused(from: Name) | binned | lost
+pub type Outcome = ordered | caught | too_late | reused(from: Name) | binned | spoiled | lost
 
 pub type Refusal =
   | not_open(Name)
   | already_open(Name)
   | not_ready(Name)
+  | not_finished(number: Int)
   | stale(Name, revision: Int)
 
 pub Refusal is Shown {
@@ -103,6 +104,7 @@ pub Refusal is Shown {
       :not_open(name) => "there's no open order {name}"
       :already_open(name) => "order {name} is already open with other dishes"
       :not_ready(name) => "order {name} isn't ready"
+      :not_finished(number) => "#{number} isn't finished food, so nothing was binned"
       :stale(name, revision) => "order {name} is at revision {revision}, so look at it again"
     }
   }
@@ -298,6 +300,46 @@ pub fn Book.serve(edit self, name: Name) -> Order {
   if not @orders[at].is_ready() { fail Refusal.not_ready(name) }
   @closed_revision = max(@closed_revision, @orders[at].revision)
   @orders.remove(at)
+}
+
+// Throws away finished food, or none of it if a number is anything else. Returns the orders that
+// lost some, whose parts are left empty for `settle` to fill.
+pub fn Book.bin(edit self, numbers: [Int]) -> Set<Name> {
+  @check_finished(numbers)
+  spoiled = Set.of(numbers)
+  var portions = take_plated(edit @orders, spoiled)
+  losers = Set.of(portions.map(portion => portion.order))
+  portions.append(@spares.filter(spare => spoiled.has(spare.ticket.number)))
+  @spares.retain(spare => not spoiled.has(spare.ticket.number))
+
+  portions.sort_by(portion => portion.ticket.number)
+  for portion in portions { @write_off(portion, :spoiled) }
+  losers
+}
+
+fn Book.check_finished(self, numbers: [Int]) {
+  kept = @orders.flat_map(order => order.tickets()) + @spares.map(spare => spare.ticket)
+  finished = Set.of(kept.filter(held => held.progress is :done(_)).map(held => held.number))
+  if numbers.first_where(number => not finished.has(number)) is some(first) {
+    fail Refusal.not_finished(first)
+  }
+}
+
+// Takes the tickets that have these numbers out of their parts.
+fn take_plated(edit orders: List<Order>, numbers: Set<Int>) -> List<Leftover> {
+  var taken = List<Leftover>()
+  for edit order in orders {
+    for edit dish in order.dishes {
+      for edit part in dish.parts {
+        if part.ticket is some(held) and numbers.has(held.number) {
+          taken.push(Leftover { order: order.name, ticket: held })
+          part.clear()
+        }
+      }
+    }
+  }
+
+  taken
 }
 
 // Where a part is in the orders.
@@ -541,16 +583,16 @@ fn Book.bin_stale_spares(edit self, now: Moment, life: Duration) {
   }
 }
 
-fn Book.write_off(edit self, spare: Leftover, outcome: Outcome) {
+fn Book.write_off(edit self, portion: Leftover, outcome: Outcome) {
   claim every title: Text {
     (@waste.get(title) else 0)
-      == ((old @waste).get(title) else 0) + Int(title == spare.ticket.recipe.food.title())
+      == ((old @waste).get(title) else 0) + Int(title == portion.ticket.recipe.food.title())
   }
 
   claim @wasted() == (old self).wasted() + 1
 
-  @waste.get_or_insert(spare.ticket.recipe.food.title(), 0) += 1
-  @tell(spare, outcome)
+  @waste.get_or_insert(portion.ticket.recipe.food.title(), 0) += 1
+  @tell(portion, outcome)
 }
 
 // Gives each spare to the oldest order that wants exactly that food and hasn't had its own started.

@@ -19,6 +19,7 @@ type Step =
   | ask(Guest, Choice, is_outrun: Bool)
   | cancel(Guest, is_outrun: Bool)
   | serve(Guest)
+  | bin(ticket: u8, other: u8)
   | advance(ticket: u8)
   | cook_everything
   | pass_time
@@ -73,7 +74,7 @@ fn Service.settle(edit self, is_outrun: Bool) {
     edit portion = @portion(event.ticket.number)
     expect (event.outcome is :caught) == (portion.fate is :withdrawn)
     if event.outcome is :too_late | :reused(_) { expect portion.fate is not :on_rail(:waiting) }
-    if event.outcome is :binned { portion.fate = :binned }
+    if event.outcome is :binned | :spoiled { portion.fate = :binned }
   }
 
   state = json.decode<Book>(json.encode(state))
@@ -99,6 +100,23 @@ fn Service.serve(edit self, name: Name) {
   @accepted.swap_remove(name)
 }
 
+fn Service.bin(edit self, numbers: [Int]) {
+  unfinished =
+    numbers.first_where(number => @portions.get(number)?.fate is not some(:on_rail(:done(_))))
+  if unfinished is some(first) {
+    _ = @book.bin(numbers) catch Refusal(refusal) {
+      expect refusal == :not_finished(first)
+      return
+    }
+
+    panic("unfinished food was binned")
+  }
+
+  _ = @book.bin(numbers)
+  @settle(false)
+  for number in numbers { expect @portion(number).fate is :binned }
+}
+
 fn Service.take_step(edit self, step: Step) {
   match step {
     :ask(guest, choice, is_outrun) => {
@@ -117,6 +135,7 @@ fn Service.take_step(edit self, step: Step) {
       @settle(is_outrun)
     }
     :serve(guest) => if @accepted.has(guest.name) { @serve(guest.name) }
+    :bin(back, other) => @bin([back, other].map(by => @portions.size - Int(by) % 4))
     :advance(back) => if edit @portions.get(@portions.size - Int(back) % 6) is some(portion) {
       advance(edit portion, @now)
     }

@@ -53,7 +53,7 @@ spec fn count_left(leftovers: [Leftover], label: Label) -> Int {
 }
 
 spec fn count_closed(news: [Event], label: Label) -> Int {
-  news.sum(event => if event.outcome is :caught | :binned | :lost {
+  news.sum(event => if event.outcome is :caught | :binned | :spoiled | :lost {
     event.ticket.count(label)
   } else {
     0
@@ -72,7 +72,9 @@ spec fn has_same_tickets(book: Book, earlier: Book) -> Bool {
 
 spec fn Book.wasted(self) -> Int { @waste.values().sum() }
 
-spec fn count_binned(news: [Event]) -> Int { news.count(event => event.outcome is :binned) }
+spec fn count_binned(news: [Event]) -> Int {
+  news.count(event => event.outcome is :binned | :spoiled)
+}
 
 // The waste has grown by one for each portion that was binned since.
 spec fn has_counted_waste(book: Book, earlier: Book) -> Bool {

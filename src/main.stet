@@ -53,6 +53,7 @@ type Command =
   | order(name: Name, dishes: Dishes)  // open an order, as in: order t4 steak-frites+rare salad
   | amend(name: Name, dishes: Dishes, Amend)  // replace all of an order's dishes with these
   | cancel(name: Name)  // call off an order
+  | bin(numbers: Numbers)  // throw away finished food that's spoiled, and order it again
   | serve(name: Name)  // take a ready order to its guests, and close it
   | show(name: Name?)  // show one order, or the whole kitchen
   | station(name: Name, station.Options)  // cook at a station, one ticket at a time
@@ -64,6 +65,7 @@ data Amend {
 Amend is cli.Cli
 
 type Dishes = List<Text> where it.size > 0
+type Numbers = List<Int> where it.size > 0
 
 fn run(kitchen: Path, command: Command) {
   // What any command tells a waiter is what the rails said of that very ticket.
@@ -89,6 +91,7 @@ fn run(kitchen: Path, command: Command) {
     :order(name, dishes) => waiter.order(kitchen, offered, name, dishes)
     :amend(name, dishes, options) => waiter.amend(kitchen, offered, name, dishes, options.revision)
     :cancel(name) => waiter.cancel(kitchen, offered, name)
+    :bin(numbers) => waiter.bin(kitchen, offered, numbers)
     :serve(name) => waiter.serve(kitchen, offered, name)
     :show(name) => waiter.show(kitchen, offered, name)
     :station(name, options) => {

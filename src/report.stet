@@ -45,18 +45,19 @@ fn event_row(event: Event) -> List<Text> {
     ]
     :reused(from) => ["reused", title, "from {from}, for {event.order}"]
     :binned => ["binned", title, "from {event.order}, since it's too old to reuse"]
+    :spoiled => ["binned", title, "from {event.order}, since it was spoiled"]
     :lost => ["lost", title, "of {event.order}, since its file is gone"]
   }
 }
 
-// Lists the food that a change was too late to stop, and that no order has taken.
+// Lists the food that was spoiled, or that a change was too late to stop and no order has taken.
 pub fn waste(news: [Event]) -> Text {
   var last_outcome = Map<Int, Outcome>(), text = ""
   for event in news { last_outcome[event.ticket.number] = event.outcome }
-  for event in news.filter(each_event => each_event.outcome is :too_late) {
+  for event in news.filter(each_event => each_event.outcome is :too_late | :spoiled) {
     match last_outcome.get(event.ticket.number) {
       some(:reused(_)) => {}
-      some(:binned) => text.add("wasted: {event.ticket.title()}\n")
+      some(:binned | :spoiled) => text.add("wasted: {event.ticket.title()}\n")
       else => text.add("wasted: {event.ticket.title()}, unless an order wants it in time\n")
     }
   }

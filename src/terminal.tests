@@ -81,12 +81,19 @@ table Change         | arguments: Str {
   amend_second       | "amend t2 fries+no-salt"
   cancel             | "cancel t1"
   serve              | "serve t1"
+  bin                | "bin 1"
   order              | "order t3 fries"
 }
 
 test "two terminals at once act as if one went first" (first: Change, second: Change) {
   set_time_limit(120s)
   with_fries_to_reuse(() => check_concurrent(first.arguments, second.arguments, reads: ["show"]))
+}
+
+test "food that one waiter bins is never served, reused or binned by another" {
+  set_time_limit(120s)
+  other = each("serve t1", "cancel t1", "bin 1")
+  with_fries_to_reuse(() => check_concurrent("bin 1", other, reads: ["show"]))
 }
 
 test "whatever fails, an amendment happens whole or not at all" {

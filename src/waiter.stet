@@ -190,6 +190,17 @@ pub fn cancel(kitchen: Path, offered: Menu, name: Name) -> Text {
   "{report.events(news)}{name}: canceled\n{report.waste(news)}"
 }
 
+pub fn bin(kitchen: Path, offered: Menu, numbers: [Int]) -> Text {
+  claim if succeeds { tells_the_news(result) }
+
+  var turn = begin(kitchen, offered)
+  due_before = due_times(turn, offered)
+  losers = turn.book.bin(numbers)
+  turn.accept()
+  news = turn.book.take_news()
+  report.events(news) + effects(turn, offered, losers, due_before) + report.waste(news)
+}
+
 pub fn serve(kitchen: Path, offered: Menu, name: Name) -> Text {
   var turn = begin(kitchen, offered)
   served = turn.book.serve(name)
