@@ -1,6 +1,6 @@
 // Places in line, as waiters and cooks see them.
 import sim
-import server/scenarios { remove_file, run_command, write_file }
+import server/scenarios { remove_file, run_command, start_command, wait, write_file }
 import ./samples { menu_json }
 import ./scenes { chase, cook_all, in_kitchen, start_one, write_old_kitchen }
 
@@ -178,5 +178,72 @@ test "another table is only told of a change in the minutes that it's shown" {
       wasted: nothing
       """)
     expect not chase("cancel t2").contains("delay")
+  })
+}
+
+type Table = t1 | t2 | t3
+
+table Meal | dishes: Str {
+  fries    | "fries"
+  sides    | "fries+no-salt salad fries"
+  rare     | "steak-frites+rare"
+  medium   | "steak-salad+medium burger"
+}
+
+type Step = ask(Table, Meal) | cook_fries | cook_meat | bin(u8) | lose(u8)
+type Steps = List<Step> where it.size <= 8
+
+// Picks one of the tickets whose rows on the board have these words.
+fn pick_ticket(words: Str, choice: u8) -> Int? {
+  rows = run_command("show").stdout.lines().filter(row => row.contains(words)).map(row => copy row)
+  if rows.is_empty() { none } else { number_in(rows[Int(choice) % rows.size]) }
+}
+
+fn take_step(step: Step) {
+  match step {
+    :ask(guests, meal) => expect run_command("amend {guests.name} {meal.dishes}").exit_code == 0
+    :cook_fries => _ = cook_all("fryer")
+    :cook_meat => _ = cook_all("grill")
+    :bin(choice) => if pick_ticket("done at", choice) is some(number) { _ = chase("bin {number}") }
+    :lose(choice) => if pick_ticket("waiting at fryer", choice) is some(number) {
+      remove_file("stations/fryer/{number}.waiting")
+    }
+  }
+}
+
+// Returns 0 if the order is ready.
+fn minutes_due(guests: Table) -> Int {
+  status = run_command("show {guests.name}").stdout
+  if status.contains(": ready") { return 0 }
+  (_, some(rest)) = status.cut_text(": due in ") else panic("no cook is late")
+  rest.cut(' ').0.to_int() else panic("it's a number of minutes")
+}
+
+// The cooks go by the tickets' files, and the times by the book.
+test "whatever was changed, lost or binned, each table is ready in the minute that it's due" (
+  steps: Steps,
+) {
+  set_time_limit(120s)
+  in_kitchen(() => {
+    // A spare that expired between two commands would be reported by the second.
+    write_file("menu.json", menu_json.replace("600", "60000"))
+    for guests in Table.all { _ = chase("order {guests.name} steak-frites") }
+    for step in steps { take_step(step) }
+
+    due = Table.all.map(guests => (minutes_due(guests), guests.name)).sorted()
+    _cooks = ["grill", "fryer", "larder", "larder"].map(at => start_command("station {at} --timer"))
+    wait(5s)
+    var minute = 0
+    for checked in Set.of(due.flat_map(((minutes, _)) => [max(minutes - 1, 0), minutes]))
+        .keys()
+        .sorted() {
+      wait(1m * (checked - minute))
+      minute = checked
+      board = chase("show")
+      for (minutes, name) in due {
+        is_ready = board.lines().any(row => row.starts_with(name) and row.ends_with(": ready"))
+        expect is_ready == (minutes <= minute)
+      }
+    }
   })
 }

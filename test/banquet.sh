@@ -34,10 +34,16 @@ one_each '^done .*steak+medium'
 "$PROGRAM" order wake $(dishes steak-frites+medium) > out
 "$PROGRAM" cancel wedding > out
 one_each '^reused .*for wake'
+"$PROGRAM" bin $(ls stations/grill | cut -d. -f1) > out
+one_each '^binned .*from wake, since it was spoiled'
+one_each '^ordered .*for wake'
+cook grill > out
+one_each '^done .*steak+medium'
 cook fryer > out
 one_each '^done .*fries'
 "$PROGRAM" serve wake > out
 one_each 'done at grill'
 
-[ "$("$PROGRAM" show)" = 'no open orders' ]
+[ "$("$PROGRAM" show)" = "no open orders
+thrown away: $guests x steak+medium" ]
 [ -z "$(ls -A stations/grill)$(ls -A stations/fryer)" ]

@@ -1,5 +1,5 @@
 #!/usr/bin/env python3
-"""A rush of real processes: waiters amend at random while cooks claim, and some of each are killed.
+"""A rush of real processes: waiters amend and bin at random while cooks claim, and some of each are killed.
 
 Afterward, what the waiters were told has to agree with what the cooks did.
 """
@@ -33,6 +33,7 @@ FOODS = {
 
 told = []  # all that the waiters saw
 cooked = []  # all that the cooks saw
+spoiled = []  # the numbers that waiters binned
 closing = threading.Event()
 
 
@@ -74,8 +75,20 @@ def wait_on(table):
         dishes = random.choices(list(FOODS), k=random.randint(1, 4))
         if random.random() < 0.3:
             told.append(run_briefly(random.uniform(0, 0.02), "amend", table, *dishes))
-        chase("amend", table, *dishes)
+        finished = re.findall(r"#(\d+) \S+ +done at", chase("amend", table, *dishes))
+        if finished and random.random() < 0.3:
+            spoil(random.choice(finished))
     return dishes
+
+
+def spoil(number):
+    """Bins one of a table's own portions. The first try may be killed, so the second may be refused."""
+    told.append(run_briefly(random.uniform(0, 0.02), "bin", number))
+    process = start("bin", number)
+    out, err = process.communicate(timeout=120)
+    assert process.returncode == 0 or f"#{number} isn't finished food" in err, err
+    told.append(out + err)
+    spoiled.append(number)
 
 
 def tickets(pattern, texts):
@@ -121,6 +134,7 @@ for table, dishes in zip(tables, last_asked):
 board = chase("show")
 kept = served + [number for number, _ in tickets("spare:", [board])]
 assert len(set(kept)) == len(kept), "a portion is in two places"
+assert not set(spoiled) & set(kept), "binned food was served or kept"
 waste = {food: int(count) for count, food in re.findall(r"thrown away: (\d+) x (\S+)", board)}
 assert Counter(started[number] for number in kept) + Counter(waste) == Counter(started.values())
-print(f"{len(caught)} caught, {len(too_late)} too late, {len(tickets('reused', told))} reused")
+print(f"{len(caught)} caught, {len(too_late)} too late, {len(spoiled)} binned, {len(tickets('reused', told))} reused")
