@@ -305,21 +305,57 @@ pub fn Book.serve(edit self, name: Name) -> Order {
 // Throws away finished food, or none of it if a number is anything else. Returns the orders that
 // lost some, whose parts are left empty for `settle` to fill.
 pub fn Book.bin(edit self, numbers: [Int]) -> Set<Name> {
+  claim succeeds == every number in numbers { (old self).has_finished(number) }
+  claim if fails { identical(self, old self) }
+  claim same_dishes(@orders, old @orders)
+
+  // Just those portions go, and each is counted as waste once.
+  claim if succeeds {
+    every held: Ticket {
+      @keeps(held) == ((old self).keeps(held) and not numbers.has(held.number))
+    }
+  }
+
+  claim has_same_tickets(self, old self) and has_counted_waste(self, old self)
+  claim adds_only_spoiled(@news, old @news)
+
   @check_finished(numbers)
   spoiled = Set.of(numbers)
   var portions = take_plated(edit @orders, spoiled)
   losers = Set.of(portions.map(portion => portion.order))
   portions.append(@spares.filter(spare => spoiled.has(spare.ticket.number)))
   @spares.retain(spare => not spoiled.has(spare.ticket.number))
+  prove every label: Label {
+    count_left(old @spares, label)
+      == count_left(@spares, label)
+        + count_left((old @spares).filter(spare => spoiled.has(spare.ticket.number)), label)
+  }
+
+  prove every label: Label {
+    @count(label) + count_left(portions, label) == (old self).count(label)
+  }
 
   portions.sort_by(portion => portion.ticket.number)
-  for portion in portions { @write_off(portion, :spoiled) }
+  for at, portion in portions {
+    invariant every label: Label {
+      @count(label) + count_left(portions[at..], label) == (old self).count(label)
+    }
+
+    invariant has_counted_waste(self, old self) and adds_only_spoiled(@news, old @news)
+
+    @write_off(portion, :spoiled)
+  }
+
   losers
 }
 
 fn Book.check_finished(self, numbers: [Int]) {
+  claim succeeds == every number in numbers { @has_finished(number) }
+
   kept = @orders.flat_map(order => order.tickets()) + @spares.map(spare => spare.ticket)
   finished = Set.of(kept.filter(held => held.progress is :done(_)).map(held => held.number))
+  prove every held: Ticket { kept.has(held) == @keeps(held) }
+  prove every number: Int { finished.has(number) == @has_finished(number) }
   if numbers.first_where(number => not finished.has(number)) is some(first) {
     fail Refusal.not_finished(first)
   }
@@ -327,14 +363,51 @@ fn Book.check_finished(self, numbers: [Int]) {
 
 // Takes the tickets that have these numbers out of their parts.
 fn take_plated(edit orders: List<Order>, numbers: Set<Int>) -> List<Leftover> {
+  claim same_dishes(orders, old orders)
+  claim every label: Label {
+    count_ordered(orders, label) + count_left(result, label) == count_ordered(old orders, label)
+  }
+
+  claim every i, order in old orders {
+    every j, dish in order.dishes {
+      every k, part in dish.parts {
+        orders[i].dishes[j].parts[k].ticket
+          == if part.ticket is some(held) and numbers.has(held.number) { none } else { part.ticket }
+      }
+    }
+  }
+
   var taken = List<Leftover>()
-  for edit order in orders {
-    for edit dish in order.dishes {
-      for edit part in dish.parts {
-        if part.ticket is some(held) and numbers.has(held.number) {
-          taken.push(Leftover { order: order.name, ticket: held })
-          part.clear()
-        }
+  parts = slots(orders)
+  for at, slot in parts {
+    invariant same_dishes(orders, old orders)
+    invariant every label: Label {
+      count_ordered(orders, label) + count_left(taken, label) == count_ordered(old orders, label)
+    }
+
+    invariant every other: Slot {
+      if ticket_at(orders, other) is some(held) {
+        ticket_at(old orders, other) == held
+          and (not numbers.has(held.number) or parts[at..].has(other))
+      } else {
+        ticket_at(old orders, other) is not some(held) or numbers.has(held.number)
+      }
+    }
+
+    edit order = orders[slot.order]
+    edit part = order.dishes[slot.dish].parts[slot.part]
+    if part.ticket is some(held) and numbers.has(held.number) {
+      taken.push(Leftover { order: order.name, ticket: held })
+      part.clear()
+    }
+  }
+
+  prove every i, order in orders {
+    every j, dish in order.dishes {
+      every k, part in dish.parts {
+        ticket_at(orders, Slot { order: i, dish: j, part: k }) == part.ticket
+          and ticket_at(old orders, Slot { order: i, dish: j, part: k })
+            == (old orders)[i].dishes[j].parts[k].ticket
       }
     }
   }
@@ -514,6 +587,9 @@ pub fn Book.settle<E>(
 
 // Sends each part that has no place to the back, as listed.
 fn Book.join_line(edit self) {
+  claim has_same_tickets(self, old self) and keeps_tickets(@orders, old @orders)
+  claim keeps_no_other(self, old self)
+
   for edit order in @orders {
     for edit dish in order.dishes {
       for edit part in dish.parts {

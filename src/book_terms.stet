@@ -28,7 +28,9 @@ spec fn has_every_ticket(order: Order) -> Bool {
 spec fn keeps_tickets(orders: [Order], earlier: [Order]) -> Bool {
   same_dishes(orders, earlier) and every i, order in earlier {
     every j, dish in order.dishes {
-      every k, part in dish.parts { part.ticket is none or orders[i].dishes[j].parts[k] == part }
+      every k, part in dish.parts {
+        part.ticket is none or orders[i].dishes[j].parts[k].ticket == part.ticket
+      }
     }
   }
 }
@@ -126,6 +128,10 @@ spec fn adds_no_verdict(news: [Event], earlier: [Event]) -> Bool {
   earlier.is_prefix_of(news) and every i in earlier.size..news.size { not is_verdict(news[i]) }
 }
 
+spec fn adds_only_spoiled(news: [Event], earlier: [Event]) -> Bool {
+  earlier.is_prefix_of(news) and every i in earlier.size..news.size { news[i].outcome is :spoiled }
+}
+
 // An order never gives up started food, or a waiting ticket that could still be cooked.
 spec fn keeps_uncaught_tickets(orders: [Order], earlier: [Order]) -> Bool {
   same_dishes(orders, earlier) and every i, order in earlier {
@@ -152,6 +158,12 @@ spec fn was_stopped(held: Ticket) -> Bool {
 // Whether an order has this very ticket, with this progress, or it's a spare.
 pub spec fn Book.keeps(self, held: Ticket) -> Bool {
   (any order in @orders { order.holds(held) }) or any spare in @spares { spare.ticket == held }
+}
+
+spec fn Book.has_finished(self, number: Int) -> Bool {
+  any held: Ticket {
+    @keeps(held) and held.number == number and held.progress is :done(_)
+  }
 }
 
 // No ticket's progress was touched.

@@ -49,7 +49,7 @@ pub fn Part.set_progress(edit self, progress: Progress) {
 
 // Takes over from the part that an earlier revision had for this food.
 fn Part.carry_on(edit self, take earlier: Part) {
-  require earlier.recipe.food == @recipe.food
+  require @ticket is none and earlier.recipe.food == @recipe.food
 
   @place = earlier.place
   @ticket = earlier.ticket
@@ -127,6 +127,11 @@ pub fn Order.amend(edit self, requests: [Request]) -> List<Ticket> {
   var unused = @parts().sorted_by(part => part.rank())
   @dishes = requests.map(request => Dish.new(request))
   for edit dish in @dishes {
+    invariant every had in unused { (old self).has_part(had) }
+    invariant every label: Label {
+      @count(label) + unused.sum(had => had.count(label)) == (old self).count(label)
+    }
+
     for edit part in dish.parts {
       if unused.find_where(had => had.recipe.food == part.recipe.food) is some(at) {
         part.carry_on(unused.remove(at))
@@ -136,12 +141,26 @@ pub fn Order.amend(edit self, requests: [Request]) -> List<Ticket> {
 
   @pass_on_places(unused)
   @revision += 1
-  unused.filter_map(part => part.ticket).sorted_by(held => held.rank())
+  dropped = unused.filter_map(part => part.ticket)
+  prove every label: Label {
+    count_in(dropped, label) == unused.sum(had => had.count(label))
+  }
+
+  dropped.sorted_by(held => held.rank())
 }
 
 // Gives the places of these parts to new ones at the same station, the earliest to the first
 // listed.
 fn Order.pass_on_places(edit self, given_up: [Part]) {
+  claim @name == old @name and @dishes.size == old @dishes.size
+  claim every j, dish in old @dishes {
+    @dishes[j].parts.size == dish.parts.size and every k, part in dish.parts {
+      @dishes[j].parts[k].recipe == part.recipe and @dishes[j].parts[k].ticket == part.ticket
+    }
+  }
+
+  claim every label: Label { @count(label) == (old self).count(label) }
+
   var vacant = Map<Name, List<Int>>()
   for part in given_up {
     if part.place is some(place) { vacant.get_or_insert(part.recipe.station, []).push(place) }
@@ -165,12 +184,17 @@ pub fn Order.asks_for(self, requests: [Request]) -> Bool {
 
 pub fn Order.is_ready(self) -> Bool { @dishes.all(dish => dish.is_ready()) }
 
-pub fn Order.parts(self) -> List<Part> { @dishes.flat_map(dish => copy dish.parts) }
+pub fn Order.parts(self) -> List<Part> {
+  claim every label: Label { result.sum(part => part.count(label)) == @count(label) }
+  claim every part in result { @has_part(part) }
+
+  @dishes.flat_map(dish => copy dish.parts)
+}
 
 pub fn Order.tickets(self) -> List<Ticket> {
   claim every label: Label { count_in(result, label) == @count(label) }
 
-  claim every held in result { @holds(held) }
+  claim every held: Ticket { result.has(held) == @holds(held) }
 
   @dishes.flat_map(dish => dish.parts.filter_map(part => part.ticket))
 }
@@ -187,4 +211,8 @@ pub spec fn Order.holds(self, held: Ticket) -> Bool {
   any dish in @dishes {
     any part in dish.parts { part.ticket == held }
   }
+}
+
+pub spec fn Order.has_part(self, part: Part) -> Bool {
+  any dish in @dishes { dish.parts.has(part) }
 }

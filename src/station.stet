@@ -35,7 +35,7 @@ fn hold(at: Rail, number: Int, stage: Stage) -> Held? {
   claim if succeeds and result is some(held) {
     any io.File.read_all(_) returned read_back {
       every written: Slip {
-        if json.spells(read_back, written) { held.ticket.recipe == written.recipe.value }
+        if json.spells(read_back, written) { held.ticket == written.ticket(number) }
       }
     }
   }

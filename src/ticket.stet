@@ -1,7 +1,6 @@
 // A ticket asks a station for one portion of one component.
-import format
 import json { Json }
-import ./food { Recipe }
+import ./food { Food, Name, Recipe, Seconds }
 
 pub type Progress = waiting | cooking(since: Moment) | done(since: Moment)
 
@@ -17,14 +16,19 @@ pub data Ticket {
 pub Ticket is Json { skip progress }
 
 // What's written in a ticket's file, which is all that a cook reads.
-pub data Slip { recipe: format.Flat<Recipe>, place: Int? }
+pub data Slip { food: Food, station: Name, seconds: Seconds, place: Int? }
 
 pub Slip is Json { is_saved = true }
 
-pub fn Ticket.slip(self) -> Slip { Slip { recipe: format.Flat(@recipe), place: @place } }
+pub fn Ticket.slip(self) -> Slip {
+  claim result.ticket(@number) == Ticket { ..self, progress: :waiting }
 
-pub fn Slip.ticket(take self, number: Int) -> Ticket {
-  Ticket { number, recipe: @recipe.value, place: @place }
+  Slip { food: @recipe.food, station: @recipe.station, seconds: @recipe.seconds, place: @place }
+}
+
+pub fn Slip.ticket(self, number: Int) -> Ticket {
+  recipe = Recipe { food: @food, station: @station, seconds: @seconds }
+  Ticket { number, recipe, place: @place }
 }
 
 pub fn Ticket.place_in_line(self) -> Int { @place else @number }
