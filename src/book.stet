@@ -130,7 +130,7 @@ pub fn Book.decode(saved: [u8]) -> Book {
 
   loaded = Book { ..json.decode_saved<Book>(saved), news: [] }
   check_numbers(loaded.tickets(), loaded.next_ticket)
-  check_line(loaded.orders.flat_map(order => order.parts()), loaded.next_place)
+  check_line(loaded.parts(), loaded.next_place)
   loaded.check_counts()
   loaded
 }
@@ -171,8 +171,20 @@ fn check_numbers(tickets: [Ticket], next_ticket: Int) {
 }
 
 fn check_line(parts: [Part], next_place: Int) {
+  claim if succeeds {
+    every place: Int {
+      parts.count(part => part.place == place) <= Int(place < next_place)
+    }
+  }
+
   var seen = Set<Int>()
-  for part in parts {
+  for at, part in parts {
+    invariant every place: Int {
+      parts[..at].count(earlier => earlier.place == place) <= Int(seen.has(place))
+    }
+
+    invariant every place in seen { place < next_place }
+
     place = part.place else continue
     if place >= next_place { fail error.other("place {place} hasn't been issued yet") }
     if seen.has(place) { fail error.other("place {place} is there twice") }
@@ -208,6 +220,14 @@ pub fn Book.tickets(self) -> List<Ticket> {
   prove every label: Label { count_in(ordered, label) == count_ordered(@orders, label) }
 
   ordered + left
+}
+
+fn Book.parts(self) -> List<Part> {
+  claim every place: Int {
+    result.count(part => part.place == place) == count_placed(@orders, place)
+  }
+
+  @orders.flat_map(order => order.parts())
 }
 
 // The tickets that the news calls lost.
@@ -363,7 +383,7 @@ fn Book.check_finished(self, numbers: [Int]) {
 
 // Takes the tickets that have these numbers out of their parts.
 fn take_plated(edit orders: List<Order>, numbers: Set<Int>) -> List<Leftover> {
-  claim same_dishes(orders, old orders)
+  claim same_dishes(orders, old orders) and same_line(orders, old orders)
   claim every label: Label {
     count_ordered(orders, label) + count_left(result, label) == count_ordered(old orders, label)
   }
@@ -380,7 +400,7 @@ fn take_plated(edit orders: List<Order>, numbers: Set<Int>) -> List<Leftover> {
   var taken = List<Leftover>()
   parts = slots(orders)
   for at, slot in parts {
-    invariant same_dishes(orders, old orders)
+    invariant same_dishes(orders, old orders) and same_line(orders, old orders)
     invariant every label: Label {
       count_ordered(orders, label) + count_left(taken, label) == count_ordered(old orders, label)
     }
@@ -487,6 +507,7 @@ pub fn Book.observe<E>(edit self, locate: fn(Ticket) -> Sighting fails E) {
 
 fn Book.observe_orders<E>(edit self, locate: fn(Ticket) -> Sighting fails E) {
   claim same_dishes(@orders, old @orders) and has_same_tickets(self, old self)
+  claim same_line(@orders, old @orders)
   claim tells_what_is_missing(@news, old @news)
   claim if succeeds {
     every slot: Slot {
@@ -497,6 +518,7 @@ fn Book.observe_orders<E>(edit self, locate: fn(Ticket) -> Sighting fails E) {
   parts = slots(@orders)
   for at, slot in parts {
     invariant has_same_tickets(self, old self) and same_dishes(@orders, old @orders)
+    invariant same_line(@orders, old @orders)
     invariant tells_what_is_missing(@news, old @news)
     invariant every other: Slot {
       if ticket_at(@orders, other) is some(held) { was_seen(held) or parts[at..].has(other) }
@@ -554,7 +576,7 @@ pub fn Book.settle<E>(
 ) -> List<Ticket> {
   claim same_dishes(@orders, old @orders)
   claim if succeeds {
-    every order in @orders { has_every_ticket(order) }
+    has_every_place(@orders) and every order in @orders { has_every_ticket(order) }
   }
 
   claim if succeeds {
@@ -589,10 +611,37 @@ pub fn Book.settle<E>(
 fn Book.join_line(edit self) {
   claim has_same_tickets(self, old self) and keeps_tickets(@orders, old @orders)
   claim keeps_no_other(self, old self)
+  claim has_every_place(@orders)
+  claim @next_place >= old @next_place and every place: Int {
+    count_placed(@orders, place)
+      == count_placed(old @orders, place) + Int(old @next_place <= place < @next_place)
+  }
 
-  for edit order in @orders {
-    for edit dish in order.dishes {
-      for edit part in dish.parts {
+  for order_at, edit order in @orders {
+    invariant has_every_place(@orders[..order_at])
+    invariant every label: Label {
+      count_ordered(@orders, label) == count_ordered(old @orders, label)
+    }
+
+    invariant @orders.size == old @orders.size and every i in 0..@orders.size {
+      is_same_order(@orders[i], (old @orders)[i]) and every j, dish in @orders[i].dishes {
+        every k, part in dish.parts { part.ticket == (old @orders)[i].dishes[j].parts[k].ticket }
+      }
+    }
+
+    invariant @next_place >= old @next_place and every place: Int {
+      count_placed(@orders, place)
+        == count_placed(old @orders, place) + Int(old @next_place <= place < @next_place)
+    }
+
+    for dish_at, edit dish in order.dishes {
+      invariant every i in 0..dish_at {
+        every part in order.dishes[i].parts { part.place is not none }
+      }
+
+      for part_at, edit part in dish.parts {
+        invariant every i in 0..part_at { dish.parts[i].place is not none }
+
         if part.place is not none { continue }
         part.join_line(@next_place)
         @next_place += 1
@@ -677,13 +726,15 @@ fn Book.reuse<E>(edit self, withdraw: fn(Ticket) -> Sighting fails E) {
   claim if succeeds { has_same_tickets(self, old self) }
   claim has_counted_waste(self, old self)
   claim tells_the_truth(@news, old @news)
-  claim keeps_uncaught_tickets(@orders, old @orders)
+  claim keeps_uncaught_tickets(@orders, old @orders) and same_line(@orders, old @orders)
   claim has_only_seen_progress(self, old self)
 
   @spares.sort_by(spare => spare.ticket.rank())
   for slot in slots(@orders) {
     invariant keeps_uncaught_tickets(@orders, old @orders)
       and has_only_seen_progress(self, old self)
+
+    invariant same_line(@orders, old @orders)
 
     edit order = @orders[slot.order]
     edit part = order.dishes[slot.dish].parts[slot.part]
@@ -710,6 +761,7 @@ fn offer_spare<E>(
   }
 
   claim tells_the_truth(news, old news)
+  claim part.place == old part.place
   claim part.recipe == old part.recipe
     and if old part.ticket is some(held) { is_kept_or_caught(held, part) }
 
@@ -737,7 +789,8 @@ fn Book.order_remainder(edit self) -> List<Ticket> {
   claim every i, new in result { new.number == old @next_ticket + i }
   claim has_counted_waste(self, old self)
   claim adds_no_verdict(@news, old @news)
-  claim keeps_tickets(@orders, old @orders)
+  claim keeps_tickets(@orders, old @orders) and same_line(@orders, old @orders)
+  claim are_issued_in_place(@orders, old @orders)
   claim every held: Ticket {
     if @keeps(held) { (old self).keeps(held) or held.progress is :waiting }
   }

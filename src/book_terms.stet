@@ -3,7 +3,8 @@ part of book
 
 // ---- What the orders ask for
 
-// Whether the same orders ask for the same food, whatever their tickets are.
+// Whether the same orders ask for the same food, and have kept their places in line, whatever their
+// tickets are.
 spec fn same_dishes(orders: [Order], others: [Order]) -> Bool {
   orders.size == others.size and every i in 0..orders.size { is_same_order(orders[i], others[i]) }
 }
@@ -14,9 +15,13 @@ spec fn is_same_order(order: Order, other: Order) -> Bool {
     and every i in 0..order.dishes.size {
       order.dishes[i].parts.size == other.dishes[i].parts.size
         and every k in 0..order.dishes[i].parts.size {
-          order.dishes[i].parts[k].recipe == other.dishes[i].parts[k].recipe
+          is_same_part(order.dishes[i].parts[k], other.dishes[i].parts[k])
         }
     }
+}
+
+spec fn is_same_part(part: Part, earlier: Part) -> Bool {
+  part.recipe == earlier.recipe and (earlier.place is none or part.place == earlier.place)
 }
 
 spec fn has_every_ticket(order: Order) -> Bool {
@@ -62,9 +67,10 @@ spec fn count_closed(news: [Event], label: Label) -> Int {
   })
 }
 
-// No two tickets have the same number, and no ticket has one that's still to be issued.
+// No two tickets have the same number, and no ticket has one that's still to be issued. The same
+// goes for the parts and their places.
 pub spec fn Book.is_sound(self) -> Bool {
-  every label: Label { @count(label) <= Int(label.number < @next_ticket) }
+  (every label: Label { @count(label) <= Int(label.number < @next_ticket) }) and @has_sound_line()
 }
 
 // No ticket was copied, lost or given other food.
@@ -81,6 +87,41 @@ spec fn count_binned(news: [Event]) -> Int {
 // The waste has grown by one for each portion that was binned since.
 spec fn has_counted_waste(book: Book, earlier: Book) -> Bool {
   book.wasted() - earlier.wasted() == count_binned(book.news) - count_binned(earlier.news)
+}
+
+// ---- Places in line
+
+spec fn count_placed(orders: [Order], place: Int) -> Int {
+  orders.sum(order => order.count_placed(place))
+}
+
+spec fn Book.has_sound_line(self) -> Bool {
+  every place: Int { count_placed(@orders, place) <= Int(place < @next_place) }
+}
+
+spec fn same_line(orders: [Order], earlier: [Order]) -> Bool {
+  every place: Int { count_placed(orders, place) == count_placed(earlier, place) }
+}
+
+spec fn has_every_place(orders: [Order]) -> Bool {
+  every order in orders {
+    every dish in order.dishes {
+      every part in dish.parts { part.place is not none }
+    }
+  }
+}
+
+// Each ticket that the orders have gained has its part's place.
+spec fn are_issued_in_place(orders: [Order], earlier: [Order]) -> Bool {
+  same_dishes(orders, earlier) and every i, order in orders {
+    every j, dish in order.dishes {
+      every k, part in dish.parts {
+        if earlier[i].dishes[j].parts[k].ticket is none and part.ticket is some(new) {
+          new.place == part.place
+        }
+      }
+    }
+  }
 }
 
 // ---- What came of the withdrawals

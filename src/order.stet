@@ -71,7 +71,8 @@ pub spec fn is_finished_as_asked(part: Part) -> Bool {
 }
 
 fn Dish.new(request: Request) -> Dish {
-  claim every part in result.parts { part.ticket is none }
+  claim every part in result.parts { part.ticket is none and part.place is none }
+  claim every place: Int { result.count_placed(place) == 0 }
   claim every label: Label { result.count(label) == 0 }
 
   Dish {
@@ -109,6 +110,7 @@ pub fn Order.new(name: Name, revision: Int, requests: [Request]) -> Order {
   claim every label: Label { result.count(label) == 0 }
 
   claim every held: Ticket { not result.holds(held) }
+  claim every place: Int { result.count_placed(place) == 0 }
 
   Order { name, revision, dishes: requests.map(request => Dish.new(request)) }
 }
@@ -124,12 +126,23 @@ pub fn Order.amend(edit self, requests: [Request]) -> List<Ticket> {
     if @holds(held) { (old self).holds(held) }
   }
 
+  // No place is copied, and the food that's kept has the place that it had.
+  claim every place: Int { @count_placed(place) <= (old self).count_placed(place) }
+  claim every dish in @dishes {
+    every part in dish.parts { part.ticket is none or (old self).had_in_place(part) }
+  }
+
   var unused = @parts().sorted_by(part => part.rank())
   @dishes = requests.map(request => Dish.new(request))
   for edit dish in @dishes {
     invariant every had in unused { (old self).has_part(had) }
     invariant every label: Label {
       @count(label) + unused.sum(had => had.count(label)) == (old self).count(label)
+    }
+
+    invariant every place: Int {
+      @count_placed(place) + unused.count(had => had.place == place)
+        <= (old self).count_placed(place)
     }
 
     for edit part in dish.parts {
@@ -155,19 +168,35 @@ fn Order.pass_on_places(edit self, given_up: [Part]) {
   claim @name == old @name and @dishes.size == old @dishes.size
   claim every j, dish in old @dishes {
     @dishes[j].parts.size == dish.parts.size and every k, part in dish.parts {
-      @dishes[j].parts[k].recipe == part.recipe and @dishes[j].parts[k].ticket == part.ticket
+      @dishes[j].parts[k].recipe == part.recipe
+        and @dishes[j].parts[k].ticket == part.ticket
+        and (part.place is none or @dishes[j].parts[k].place == part.place)
     }
   }
 
   claim every label: Label { @count(label) == (old self).count(label) }
 
+  claim every place: Int {
+    @count_placed(place)
+      <= (old self).count_placed(place) + given_up.count(part => part.place == place)
+  }
+
   var vacant = Map<Name, List<Int>>()
-  for part in given_up {
+  for at, part in given_up {
+    invariant every place: Int {
+      count_vacant(vacant, place) == given_up[..at].count(had => had.place == place)
+    }
+
     if part.place is some(place) { vacant.get_or_insert(part.recipe.station, []).push(place) }
   }
 
   for _, edit places in vacant { places.sort_with((a, b) => a > b) }
   for edit dish in @dishes {
+    invariant every place: Int {
+      @count_placed(place) + count_vacant(vacant, place)
+        <= (old self).count_placed(place) + given_up.count(had => had.place == place)
+    }
+
     for edit part in dish.parts {
       if part.place is none and edit vacant.get(part.recipe.station) is some(places) {
         part.place = places.pop()
@@ -186,6 +215,10 @@ pub fn Order.is_ready(self) -> Bool { @dishes.all(dish => dish.is_ready()) }
 
 pub fn Order.parts(self) -> List<Part> {
   claim every label: Label { result.sum(part => part.count(label)) == @count(label) }
+  claim every place: Int {
+    result.count(part => part.place == place) == @count_placed(place)
+  }
+
   claim every part in result { @has_part(part) }
 
   @dishes.flat_map(dish => copy dish.parts)
@@ -215,4 +248,24 @@ pub spec fn Order.holds(self, held: Ticket) -> Bool {
 
 pub spec fn Order.has_part(self, part: Part) -> Bool {
   any dish in @dishes { dish.parts.has(part) }
+}
+
+// Whether one of its parts has this one's ticket, and the same place if it has any.
+spec fn Order.had_in_place(self, part: Part) -> Bool {
+  any dish in @dishes {
+    any had in dish.parts {
+      had.ticket == part.ticket and (had.place is none or had.place == part.place)
+    }
+  }
+}
+
+// How many of its parts have this place.
+pub spec fn Order.count_placed(self, place: Int) -> Int {
+  @dishes.sum(dish => dish.count_placed(place))
+}
+
+pub spec fn Dish.count_placed(self, place: Int) -> Int { @parts.count(part => part.place == place) }
+
+spec fn count_vacant(vacant: Map<Name, List<Int>>, place: Int) -> Int {
+  vacant.values().sum(places => places.count(free => free == place))
 }
