@@ -113,6 +113,16 @@ fn take_over(at: Rail, number: Int) -> Held? {
 
 // Returns none if the ticket is no longer waiting.
 fn read_place(at: Rail, number: Int) -> Int? {
+  claim before io.read(path, _) { identical(path, at.file(number, :waiting)) }
+  claim if succeeds { (result is not none) == (io.read returned _) }
+  claim if succeeds and result is some(place) {
+    any io.read(_, _) returned read_back {
+      every written: Slip {
+        if json.spells(read_back, written) { place == (written.place else number) }
+      }
+    }
+  }
+
   contents = io.read(at.file(number, :waiting)) catch io.Error { reason: :missing, .. } {
     return none
   }
@@ -127,9 +137,21 @@ data Waiting { number: Int, place: Int }
 // Lists the waiting tickets, earliest place first. A ticket's place never changes, so only those
 // that weren't in the last line are read.
 fn line_up(at: Rail, entries: [Entry], last_line: [Waiting]) -> List<Waiting> {
+  claim if succeeds { is_in_order(result) }
+  claim if succeeds {
+    every waiting in result { last_line.has(waiting) or was_read(waiting) }
+  }
+
+  claim if succeeds {
+    every entry in entries { is_lined_up(entry, result) }
+  }
+
   known = Map.of(last_line, seen => (seen.number, seen.place))
   var line = List<Waiting>()
-  for entry in entries {
+  for done, entry in entries {
+    invariant every waiting in line { last_line.has(waiting) or was_read(waiting) }
+    invariant every earlier in entries[..done] { is_lined_up(earlier, line) }
+
     if entry.stage is not :waiting { continue }
     place = known.get(entry.number) else read_place(at, entry.number) else continue
     line.push(Waiting { number: entry.number, place })
@@ -139,15 +161,55 @@ fn line_up(at: Rail, entries: [Entry], last_line: [Waiting]) -> List<Waiting> {
   line
 }
 
+spec fn is_in_order(line: [Waiting]) -> Bool {
+  every i in 0..line.size {
+    every k in 0..i { line[k].place <= line[i].place }
+  }
+}
+
+spec fn was_read(waiting: Waiting) -> Bool {
+  read_place(_, waiting.number) returned some(waiting.place)
+}
+
+// A ticket that was listed as waiting is only left out if its file had gone.
+spec fn is_lined_up(entry: Entry, line: [Waiting]) -> Bool {
+  entry.stage is not :waiting
+    or line.any(waiting => waiting.number == entry.number)
+    or read_place(_, entry.number) returned none
+}
+
 // Takes an abandoned ticket if there is one, and otherwise the waiting one with the earliest place.
 fn take_next(at: Rail, edit line: List<Waiting>) -> Held? {
+  // No ticket is claimed until every earlier place has been tried, and so has each takeover.
+  claim before claim_waiting(_, number) {
+    last line_up returned lined and any waiting in lined {
+      waiting.number == number and every other in lined {
+        if other.place < waiting.place { claim_waiting(_, other.number) returned none }
+      }
+    }
+  }
+
+  claim before claim_waiting(_, _) {
+    last Rail.list returned listed and every entry in listed {
+      if entry.stage is :cooking { take_over(_, entry.number) returned none }
+    }
+  }
+
+  claim before line_up(_, entries, _) { last Rail.list returned listed and listed == entries }
+
   entries = at.list()
-  for entry in entries {
+  for done, entry in entries {
+    invariant every tried in entries[..done] {
+      if tried.stage is :cooking { take_over(_, tried.number) returned none }
+    }
+
     if entry.stage is :cooking and take_over(at, entry.number) is some(held) { return held }
   }
 
   line = line_up(at, entries, line)
-  for waiting in line {
+  for done, waiting in line {
+    invariant every tried in line[..done] { claim_waiting(_, tried.number) returned none }
+
     if claim_waiting(at, waiting.number) is some(held) { return held }
   }
 

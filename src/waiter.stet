@@ -191,6 +191,11 @@ pub fn cancel(kitchen: Path, offered: Menu, name: Name) -> Text {
 }
 
 pub fn bin(kitchen: Path, offered: Menu, numbers: [Int]) -> Text {
+  claim before Book.bin(_, binned) { binned == numbers }
+  claim if succeeds {
+    Book.bin.calls.size == 1 and after Book.bin(_, _) returned _ { Turn.accept returned _ }
+  }
+
   claim if succeeds { tells_the_news(result) }
 
   var turn = begin(kitchen, offered)
