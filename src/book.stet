@@ -183,8 +183,6 @@ fn check_line(parts: [Part], next_place: Int) {
       parts[..at].count(earlier => earlier.place == place) <= Int(seen.has(place))
     }
 
-    invariant every place in seen { place < next_place }
-
     place = part.place else continue
     if place >= next_place { fail error.other("place {place} hasn't been issued yet") }
     if seen.has(place) { fail error.other("place {place} is there twice") }
@@ -417,8 +415,10 @@ fn take_plated(edit orders: List<Order>, numbers: Set<Int>) -> List<Leftover> {
     edit order = orders[slot.order]
     edit part = order.dishes[slot.dish].parts[slot.part]
     if part.ticket is some(held) and numbers.has(held.number) {
+      prove every label: Label { part.count(label) == held.count(label) }
       taken.push(Leftover { order: order.name, ticket: held })
       part.clear()
+      prove every label: Label { part.count(label) == 0 }
     }
   }
 
@@ -589,6 +589,10 @@ pub fn Book.settle<E>(
     every i, new in result { new.number == old @next_ticket + i }
   }
 
+  claim if succeeds {
+    every new in result { is_in_its_place(new, @orders) }
+  }
+
   claim if succeeds { has_counted_waste(self, old self) }
   claim if succeeds { tells_the_truth(@news, old @news) }
   claim if succeeds {
@@ -715,6 +719,7 @@ fn Book.write_off(edit self, portion: Leftover, outcome: Outcome) {
   }
 
   claim @wasted() == (old self).wasted() + 1
+  claim if outcome is :spoiled { adds_only_spoiled(@news, old @news) }
 
   @waste.get_or_insert(portion.ticket.recipe.food.title(), 0) += 1
   @tell(portion, outcome)
@@ -790,7 +795,7 @@ fn Book.order_remainder(edit self) -> List<Ticket> {
   claim has_counted_waste(self, old self)
   claim adds_no_verdict(@news, old @news)
   claim keeps_tickets(@orders, old @orders) and same_line(@orders, old @orders)
-  claim are_issued_in_place(@orders, old @orders)
+  claim every new in result { is_in_its_place(new, @orders) }
   claim every held: Ticket {
     if @keeps(held) { (old self).keeps(held) or held.progress is :waiting }
   }

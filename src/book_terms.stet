@@ -111,17 +111,15 @@ spec fn has_every_place(orders: [Order]) -> Bool {
   }
 }
 
-// Each ticket that the orders have gained has its part's place.
-spec fn are_issued_in_place(orders: [Order], earlier: [Order]) -> Bool {
-  same_dishes(orders, earlier) and every i, order in orders {
-    every j, dish in order.dishes {
-      every k, part in dish.parts {
-        if earlier[i].dishes[j].parts[k].ticket is none and part.ticket is some(new) {
-          new.place == part.place
-        }
-      }
-    }
+// A part has this very ticket, and the place that's written on it.
+spec fn is_in_its_place(held: Ticket, orders: [Order]) -> Bool {
+  any order in orders {
+    any dish in order.dishes { is_in_dish(held, dish) }
   }
+}
+
+spec fn is_in_dish(held: Ticket, dish: Dish) -> Bool {
+  any part in dish.parts { part.ticket == held and part.place == held.place }
 }
 
 // ---- What came of the withdrawals

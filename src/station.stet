@@ -149,7 +149,6 @@ fn line_up(at: Rail, entries: [Entry], last_line: [Waiting]) -> List<Waiting> {
   known = Map.of(last_line, seen => (seen.number, seen.place))
   var line = List<Waiting>()
   for done, entry in entries {
-    invariant every waiting in line { last_line.has(waiting) or was_read(waiting) }
     invariant every earlier in entries[..done] { is_lined_up(earlier, line) }
 
     if entry.stage is not :waiting { continue }
