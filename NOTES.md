@@ -1,7 +1,7 @@
 # Notes
 
 ## Open questions about the spec
-None.
+- Should `add` need `--revision`? Rule 2 covers a waiter who tries again, but the same `add` typed twice has to add twice, for a second guest, and the two look alike. So for `add`, trying again means giving `--revision`, and a failed one says which. A waiter whose `add` was killed has to look at the order first. If she just types it again, she may get the dishes twice.
 
 ## Rules that must always hold
 1. A ticket is either caught before cooking or acknowledged as started, and never both.
@@ -15,11 +15,14 @@ None.
 9. Binned food is never served or reused, and counts as waste exactly once, even if a terminal dies or the power fails.
 10. No two components share a place, and a component that an order keeps never loses its own.
 11. Cooks start waiting tickets in the order of their places, which is the order that due times assume.
+12. Adding never takes a dish or any food away from an order, and never makes another table wait longer.
+13. Adding never undoes another waiter's change, even one that's made at the same moment.
 
 ## Other rules
 - An order's dishes are served together, and its name is free again once it's served or canceled.
 - `order` with the name of an open order changes nothing if the dishes are the same, and is refused if they aren't. An amendment to the dishes that an order has already makes no new revision.
 - A typed dish that the order already has, with the same name and the same set of modifications, keeps the components that it was ordered with. The first copy that's typed is paired with the order's first, and so on. A further copy, or one with other modifications, goes by today's menu, and if that refuses it the order is unchanged.
+- `add` is the amendment that lists the order's dishes as they are in its turn, and then the added ones, which all go by today's menu. So the order's own portions of one food may change dishes, as in any amendment. It checks the dishes first, then the name, and then the revision.
 - A new order's revision is one above the highest that any closed order had, so `--revision` can't mistake it for an earlier order of that name.
 - An amended order keeps the matching tickets that are furthest along, and the dishes that are listed first get the best of them. Of waiting tickets, the best is the earliest in line. The ones that it gives up are listed furthest along first, and then by number.
 - Each component has a place in its station's line, and a new order's join the back, as listed. It keeps that place whatever fills it: its first ticket, a spare, or a ticket that replaces a lost or binned one.
@@ -27,7 +30,7 @@ None.
 - A component's station is the one that its dish was ordered with, even if its food comes from another since the menu was edited.
 - In a kitchen from before there were places, each component is placed by its ticket's number, ahead of any that join later. One that a dead terminal left without a ticket joins the back.
 - A cook takes abandoned tickets first, and then the waiting one with the earliest place. One who comes free in the middle of an amendment may take the next. A damaged ticket's file is placed by its number, and stops the cook who gets to it.
-- `amend` and `bin` give the delay of each other open order whose due time they changed, in whole minutes as shown, oldest first.
+- `amend`, `add` and `bin` give the delay of each other open order whose due time they changed, in whole minutes as shown, oldest first.
 - `bin` throws away finished food, an order's or a spare. The order gets the same component again, as it was ordered, and keeps its revision and its other food. A number that's typed twice counts once. If any isn't such food, it names the first that was typed, and bins none.
 - Binning a spare takes no food from the order that gave it up, so that order isn't shown. A number that doesn't fit in 64 bits is a wrong command line.
 - Started food is always finished, even if nobody wants it. If its cook leaves, another takes it over within 2 seconds of being free.
@@ -39,7 +42,7 @@ None.
 - While a ticket in the book is missing from its own station's folder, but has a file in another's, each terminal command that uses the book exits with 1, and deletes and orders nothing. It names the ticket and both stations. If its own folder has it too, the other file is deleted.
 - A ticket whose file was removed is reported as lost, and ordered again if it's still wanted. It counts as waste only if it was a spare, since nothing else says that it was started.
 - A ticket's file whose number isn't in the book, as when its order was removed from book.json, is deleted even if it's cooking.
-- A command that's run again needn't repeat its answer. `amend` doesn't give the delay or the waste again, `serve` says that there's no such order, and `bin` refuses the numbers.
+- A command that's run again needn't repeat its answer. `amend` doesn't give the delay or the waste again, `serve` says that there's no such order, `bin` refuses the numbers, and `add --revision` says that the order has changed.
 - The next terminal command finishes a dead terminal's work, so until then an accepted order may not reach the cooks. A terminal that's stopped during its turn, as by Ctrl-Z, holds up the others with no message.
 - What a command finishes for an earlier one, or bins, goes to standard error after "meanwhile:".
 - Editing the menu doesn't change the tickets of open orders. So a cook can still start at a station that has left the menu, as long as it has an unfinished ticket. While the menu can't be read, no command starts.
