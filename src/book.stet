@@ -279,6 +279,11 @@ pub fn Book.amend(edit self, name: Name, requests: [Request], seen: Int?) -> Boo
   true
 }
 
+// Accepts more dishes for an order, as an amendment that lists the ones that it has first.
+pub fn Book.add(edit self, name: Name, requests: [Request], seen: Int?) {
+  _ = @amend(name, @dishes(name).map(dish => dish.request()) + requests, seen)
+}
+
 pub fn Book.cancel(edit self, name: Name) {
   claim has_same_tickets(self, old self) and keeps_no_other(self, old self)
   claim if succeeds {

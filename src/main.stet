@@ -52,6 +52,7 @@ type Command =
   | menu  // list the dishes and their modifications
   | order(name: Name, dishes: Dishes)  // open an order, as in: order t4 steak-frites+rare salad
   | amend(name: Name, dishes: Dishes, Amend)  // replace all of an order's dishes with these
+  | add(name: Name, dishes: Dishes, Amend)  // put these dishes at the end of an open order
   | cancel(name: Name)  // call off an order
   | bin(numbers: Numbers)  // throw away finished food that's spoiled, and order it again
   | serve(name: Name)  // take a ready order to its guests, and close it
@@ -90,6 +91,7 @@ fn run(kitchen: Path, command: Command) {
     :menu => report.dishes(offered)
     :order(name, dishes) => waiter.order(kitchen, offered, name, dishes)
     :amend(name, dishes, options) => waiter.amend(kitchen, offered, name, dishes, options.revision)
+    :add(name, dishes, options) => waiter.add(kitchen, offered, name, dishes, options.revision)
     :cancel(name) => waiter.cancel(kitchen, offered, name)
     :bin(numbers) => waiter.bin(kitchen, offered, numbers)
     :serve(name) => waiter.serve(kitchen, offered, name)

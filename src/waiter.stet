@@ -180,6 +180,16 @@ pub fn amend(kitchen: Path, offered: Menu, name: Name, dishes: [Text], seen: Int
   report.events(news) + effects(turn, offered, Set.of([name]), due_before) + report.waste(news)
 }
 
+pub fn add(kitchen: Path, offered: Menu, name: Name, dishes: [Text], seen: Int?) -> Text {
+  var turn = begin(kitchen, offered)
+  requests = dishes.map(typed => offered.split(typed))
+  due_before = due_times(turn, offered)
+  turn.book.add(name, requests, seen)
+  turn.accept()
+  news = turn.book.take_news()
+  report.events(news) + effects(turn, offered, Set.of([name]), due_before) + report.waste(news)
+}
+
 pub fn cancel(kitchen: Path, offered: Menu, name: Name) -> Text {
   claim if succeeds { tells_the_news(result) }
 

@@ -1,0 +1,136 @@
+// Adding dishes to an open order.
+import server/scenarios { read_file, run_command, write_file }
+import ./samples { menu_json }
+import ./scenes { chase, cook_all, in_kitchen, refusal, write_old_kitchen }
+
+with scenarios
+
+test "added dishes go at the end of the order in one revision, and join the back of the lines" {
+  in_kitchen(() => {
+    if each(false, true) {
+      write_old_kitchen("steak-frites+rare burger", "", "")
+    } else {
+      _ = chase("order t1 steak-frites+rare")
+      _ = chase("order t2 burger")
+    }
+
+    expect chase("add t1 salad burger+cheese") == """
+      ordered  #6 salad         for t1
+      ordered  #7 patty+cheese  for t1
+      ordered  #8 bun           for t1
+      ordered  #9 fries         for t1
+      t1, revision 2: due in 18 min
+        steak-frites+rare  not ready
+          #1 steak+rare    waiting at grill
+          #2 fries         waiting at fryer
+        salad              not ready
+          #6 salad         waiting at larder
+        burger+cheese      not ready
+          #7 patty+cheese  waiting at grill
+          #8 bun           waiting at larder
+          #9 fries         waiting at fryer
+      delay: 10 min more
+      wasted: nothing
+      """
+    cook = run_command("station grill --until-idle", input: "\n1\n\n3\n\n7\n\n")
+    expect cook.exit_code == 0
+    expect cook.stdout.lines().filter(row => row.starts_with("done"))
+      == ["done #1 steak+rare", "done #3 patty", "done #7 patty+cheese"]
+  })
+}
+
+test "an added dish gets a matching spare" {
+  in_kitchen(() => {
+    _ = chase("order t1 salad")
+    _ = chase("order t3 steak-frites+rare")
+    _ = cook_all("grill")
+    _ = chase("cancel t3")
+    expect chase("add t1 steak-salad+rare") == """
+      reused   #2 steak+rare  from t3, for t1
+      ordered  #4 salad       for t1
+      t1, revision 2: due in 2 min
+        salad             not ready
+          #1 salad        waiting at larder
+        steak-salad+rare  not ready
+          #2 steak+rare   done at grill
+          #4 salad        waiting at larder
+      delay: none
+      wasted: nothing
+      """
+  })
+}
+
+test "a ready order waits for a second guest's fries, and a third's" {
+  in_kitchen(() => {
+    _ = chase("order t1 fries salad")
+    for station in ["fryer", "larder"] { _ = cook_all(station) }
+    expect chase("add t1 fries") == """
+      ordered  #3 fries  for t1
+      t1, revision 2: due in 3 min
+        fries       ready
+          #1 fries  done at fryer
+        salad       ready
+          #2 salad  done at larder
+        fries       not ready
+          #3 fries  waiting at fryer
+      delay: 3 min more
+      wasted: nothing
+      """
+    expect refusal("serve t1") == "chase: order t1 isn't ready"
+    expect chase("add t1 fries").starts_with("ordered  #4 fries  for t1\nt1, revision 3")
+    _ = cook_all("fryer")
+    expect chase("serve t1").count("done at fryer") == 3
+  })
+}
+
+test "ordered dishes stay as they were, added ones go by today's menu, and a refusal adds none" {
+  in_kitchen(() => {
+    _ = chase("order t1 burger steak-frites+rare")
+    write_file(
+      "menu.json",
+      menu_json
+        .replace(`"bun", "fries"]`, `"bun"]`)
+        .replace(`"steak-frites": ["steak", "fries"],`, ""),
+    )
+
+    expect chase("add t1 burger --revision 1") == """
+      ordered  #6 patty  for t1
+      ordered  #7 bun    for t1
+      t1, revision 2: due in 18 min
+        burger             not ready
+          #1 patty         waiting at grill
+          #2 bun           waiting at larder
+          #3 fries         waiting at fryer
+        steak-frites+rare  not ready
+          #4 steak+rare    waiting at grill
+          #5 fries         waiting at fryer
+        burger             not ready
+          #6 patty         waiting at grill
+          #7 bun           waiting at larder
+      delay: 5 min more
+      wasted: nothing
+      """
+
+    saved = read_file("book.json")
+    for (words, reason) in [
+      ("add t1 salad steak-frites+rare", "the menu has no steak-frites"),
+      ("add t1 fries salad+cheese", "no part of salad takes the modification cheese"),
+      ("add t1 salad --revision 1", "order t1 is at revision 2, so look at it again"),
+      ("add t1 burger --revision 1", "order t1 is at revision 2, so look at it again"),
+      ("add t1 salad --revision 3", "order t1 is at revision 2, so look at it again"),
+      ("add t9 salad", "there's no open order t9"),
+    ] {
+      expect refusal(words) == "chase: {reason}"
+    }
+
+    for words in ["add", "add t1", "add t1 --revision 2"] {
+      expect run_command(words).exit_code == 2
+    }
+
+    expect read_file("book.json") == saved
+  })
+}
+
+test "the help lists add" {
+  in_kitchen(() => { expect chase("--help").contains("\n  add NAME DISHES...") })
+}
