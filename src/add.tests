@@ -1,5 +1,5 @@
 // Adding dishes to an open order.
-import server/scenarios { read_file, run_command, write_file }
+import server/scenarios { check_all_or_nothing, power_loss, read_file, run_command, write_file }
 import ./samples { menu_json }
 import ./scenes { chase, cook_all, in_kitchen, refusal, write_old_kitchen }
 
@@ -133,4 +133,37 @@ test "ordered dishes stay as they were, added ones go by today's menu, and a ref
 
 test "the help lists add" {
   in_kitchen(() => { expect chase("--help").contains("\n  add NAME DISHES...") })
+}
+
+test "whatever fails, dishes are added all or none" {
+  in_kitchen(() => {
+    _ = chase("order t1 fries")
+    check_all_or_nothing("add t1 fries salad --revision 1", reads: ["show"])
+  })
+}
+
+test "whatever fails, a waiter who tries again as she's told gets the added dish cooked once" {
+  in_kitchen(() => {
+    _ = chase("order t1 salad")
+    _ = chase("add t1 fries+no-salt")
+    first = simulate(() => run_command("add t1 fries"))
+    power_loss()
+
+    // Only a failure that added nothing lets her repeat the very same words.
+    is_unsure = first.stderr.contains("may have been accepted")
+    if is_unsure {
+      expect first.stderr.contains("only run it again with --revision 2: ")
+    }
+
+    is_done = first.exit_code == 0 or first.stderr.contains("was carried out")
+    if first.exit_code == 1 and not is_unsure and not is_done {
+      _ = chase("add t1 fries")
+    } else {
+      retry = run_command("add t1 fries --revision 2")
+      expect (retry.exit_code == 0 and not is_done) or retry.stderr.contains("is at revision 3")
+    }
+
+    expect cook_all("fryer").lines().filter(row => row.starts_with("done"))
+      == ["done #2 fries+no-salt", "done #3 fries"]
+  })
 }

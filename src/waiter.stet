@@ -150,7 +150,7 @@ pub fn order(kitchen: Path, offered: Menu, name: Name, dishes: [Text]) -> Text {
 // The answer begins with all that the change led to.
 spec fn tells_the_news(answer: Str) -> Bool {
   Turn.accept called
-    and (after Turn.accept(_) returned _ { Book.take_news.calls.size == 1 })
+    and (after Turn.accept(_, _) returned _ { Book.take_news.calls.size == 1 })
     and last Book.take_news returned news
     and any report.events(told) returned text { told == news and answer.starts_with(text) }
 }
@@ -184,8 +184,10 @@ pub fn add(kitchen: Path, offered: Menu, name: Name, dishes: [Text], seen: Int?)
   var turn = begin(kitchen, offered)
   requests = dishes.map(typed => offered.split(typed))
   due_before = due_times(turn, offered)
+  revision = turn.book.order(name).revision
   turn.book.add(name, requests, seen)
-  turn.accept()
+  turn.accept(retry_at: revision)
+
   news = turn.book.take_news()
   report.events(news) + effects(turn, offered, Set.of([name]), due_before) + report.waste(news)
 }
