@@ -1,5 +1,6 @@
 // Runs whole services against a kitchen in memory, and checks the spec's rules after every step.
-import ./samples { requests }
+import ./forecast { Forecast }
+import ./samples { requests, sample_menu }
 
 // What each choice needs is written out here, so that the rules don't depend on the menu's code.
 table Choice     | dishes: Str                         | foods: Str {
@@ -12,11 +13,21 @@ table Choice     | dishes: Str                         | foods: Str {
   three_sides    | "fries+no-salt fries fries+no-salt" | "fries+no-salt fries fries+no-salt"
 }
 
+// All that a guest has asked for.
+data Meal { dishes: Text, foods: Text }
+
+fn Choice.meal(self) -> Meal { Meal { dishes: @dishes, foods: @foods } }
+
+fn Meal.plus(self, more: Choice) -> Meal {
+  Meal { dishes: "{@dishes} {more.dishes}", foods: "{@foods} {more.foods}" }
+}
+
 type Guest = ann | bo | cy
 
 // With `is_outrun`, the stations claim every other ticket just as the terminal reaches for it.
 type Step =
   | ask(Guest, Choice, is_outrun: Bool)
+  | add(Guest, Choice, is_outrun: Bool)
   | cancel(Guest, is_outrun: Bool)
   | serve(Guest)
   | bin(ticket: u8, other: u8)
@@ -31,7 +42,7 @@ data Portion { food: Text, fate: Fate }
 type Service {
   book: Book = Book.new(),
   now: Moment = Moment.epoch(),
-  accepted: Map<Text, Choice> = Map(),
+  accepted: Map<Text, Meal> = Map(),
   portions: Map<Int, Portion> = Map(),  // every ticket that was ever issued
 }
 
@@ -127,7 +138,12 @@ fn Service.take_step(edit self, step: Step) {
         @book.open(guest.name, asked)
       }
 
-      @accepted[guest.name] = choice
+      @accepted[guest.name] = choice.meal()
+      @settle(is_outrun)
+    }
+    :add(guest, choice, is_outrun) => if @accepted.get(guest.name) is some(meal) {
+      @book.add(guest.name, requests(choice.dishes), none)
+      @accepted[guest.name] = meal.plus(choice)
       @settle(is_outrun)
     }
     :cancel(guest, is_outrun) => if @accepted.swap_remove(guest.name) is not none {
@@ -151,9 +167,9 @@ fn Service.take_step(edit self, step: Step) {
 fn Service.check_rules(self) {
   // Each guest is getting what she last asked for.
   expect @book.orders.size == @accepted.size
-  for name, choice in @accepted {
+  for name, meal in @accepted {
     foods = @book.order(name).tickets().map(held => copy @portion(held.number).food)
-    expect foods.join(" ") == choice.foods
+    expect foods.join(" ") == meal.foods
   }
 
   // Each ticket on the rails is in exactly one place, and the rest of the started food is counted.
@@ -198,6 +214,31 @@ test "an amendment never takes food from another order, or sets it back" (
   }
 }
 
+test "adding leaves an order all of its food, and changes no other table's order or time" (
+  steps: List<Step>,
+  choice: Choice,
+  is_outrun: Bool,
+) {
+  var service = Service {}
+  for step in steps { service.take_step(step) }
+  stations = sample_menu().stations
+  before = Forecast.new(service.book.tickets(), stations, service.now)
+  for guest in Guest.all.filter(each_guest => service.accepted.has(each_guest.name)) {
+    var later = copy service
+    later.take_step(:add(guest, choice, is_outrun))
+    after = Forecast.new(later.book.tickets(), stations, later.now)
+    for had in service.book.orders {
+      order = later.book.order(had.name)
+      if had.name == guest.name {
+        expect order.revision == had.revision + 1
+        expect had.tickets().all(held => order.tickets()[..had.tickets().size].has(held))
+      } else {
+        expect order == had and after.minutes(order) == before.minutes(had)
+      }
+    }
+  }
+}
+
 test "an amendment to the revision that a waiter saw is refused just if the order has changed" (
   earlier: List<Step>,
   seen: Choice,
@@ -212,7 +253,7 @@ test "an amendment to the revision that a waiter saw is refused just if the orde
   // The last step opens the order again if it was closed.
   for step in meanwhile + [:ask(:ann, latest, false)] {
     service.take_step(step)
-    if service.accepted.get("ann") != seen { has_changed = true }
+    if service.accepted.get("ann") != seen.meal() { has_changed = true }
   }
 
   if has_changed {
@@ -335,8 +376,12 @@ test "through any service, each component is where a plain model of the lines ha
 ) {
   var service = Service {}, lines = Lines {}
   for step in steps {
-    if step is :ask(guest, choice, _) and service.accepted.get(guest.name) != choice {
+    if step is :ask(guest, choice, _) and service.accepted.get(guest.name) != choice.meal() {
       lines.ask(guest.name, choice.foods.words().list(), service.stages(guest.name))
+    }
+
+    if step is :add(guest, choice, _) and service.accepted.get(guest.name) is some(meal) {
+      lines.ask(guest.name, meal.plus(choice).foods.words().list(), service.stages(guest.name))
     }
 
     service.take_step(step)

@@ -1,6 +1,6 @@
 // Places in line, as waiters and cooks see them.
 import sim
-import server/scenarios { remove_file, run_command, start_command, wait, write_file }
+import server/scenarios { read_file, remove_file, run_command, start_command, wait, write_file }
 import ./samples { menu_json }
 import ./scenes { chase, cook_all, in_kitchen, start_one, write_old_kitchen }
 
@@ -190,7 +190,7 @@ table Meal | dishes: Str {
   medium   | "steak-salad+medium burger"
 }
 
-type Step = ask(Table, Meal) | cook_fries | cook_meat | bin(u8) | lose(u8)
+type Step = ask(Table, Meal) | add(Table, Meal) | cook_fries | cook_meat | bin(u8) | lose(u8)
 type Steps = List<Step> where it.size <= 8
 
 // Picks one of the tickets whose rows on the board have these words.
@@ -202,6 +202,10 @@ fn pick_ticket(words: Str, choice: u8) -> Int? {
 fn take_step(step: Step) {
   match step {
     :ask(guests, meal) => expect run_command("amend {guests.name} {meal.dishes}").exit_code == 0
+    :add(guests, meal) => {
+      result = run_command("add {guests.name} {meal.dishes}")
+      expect result.exit_code == 0 and not result.stdout.contains("delay for")
+    }
     :cook_fries => _ = cook_all("fryer")
     :cook_meat => _ = cook_all("grill")
     :bin(choice) => if pick_ticket("done at", choice) is some(number) { _ = chase("bin {number}") }
@@ -209,6 +213,29 @@ fn take_step(step: Step) {
       remove_file("stations/fryer/{number}.waiting")
     }
   }
+}
+
+// Takes the steps in a new kitchen, and then gives t1 this meal too, by `add` or by `amend`.
+// Returns the answer, and the book that was saved.
+fn after_extra_meal(steps: Steps, meal: Meal, verb: Str) -> (Text, Text?) {
+  var outcome: (Text, Text?) = ("", none)
+  in_kitchen(() => {
+    write_file("menu.json", menu_json.replace("600", "60000"))
+    for guests in Table.all { _ = chase("order {guests.name} steak-frites fries") }
+    for step in steps { take_step(step) }
+
+    status = run_command("show t1").stdout
+    rows = status.lines().filter(row => row.starts_with("  ") and not row.contains("#"))
+    had = if verb == "add" { "" } else { rows.map(row => row.trim().cut(' ').0).join(" ") }
+    outcome = (chase("{verb} t1 {had} {meal.dishes}"), read_file("book.json"))
+  })
+
+  outcome
+}
+
+test "adding prints and saves what typing the whole order again would" (steps: Steps, meal: Meal) {
+  set_time_limit(120s)
+  expect after_extra_meal(steps, meal, "add") == after_extra_meal(steps, meal, "amend")
 }
 
 // Returns 0 if the order is ready.

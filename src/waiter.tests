@@ -356,8 +356,9 @@ test "a command says that it has passed on the fries of an order that a dead ter
 test "every command reports each kind of thing that it finishes for an earlier one, once" {
   in_kitchen(() => {
     abandon_kitchen(".")
-    result =
-      run_command(each("show", "order t4 burger", "amend t1 burger", "cancel t1", "serve t1"))
+    result = run_command(
+      each("show", "order t4 burger", "amend t1 burger", "add t1 burger", "cancel t1", "serve t1")
+    )
     expect result.stderr.starts_with("""
       meanwhile: lost      #9 salad   of t1, since its file is gone
       meanwhile: caught    #5 fries   withdrawn from t2 before cooking
