@@ -79,6 +79,7 @@ table Change         | arguments: Str {
   amend_first        | "amend t1 salad+no-nuts"
   amend_if_unchanged | "amend t1 salad --revision 1"
   amend_second       | "amend t2 fries+no-salt"
+  add                | "add t1 salad"
   cancel             | "cancel t1"
   serve              | "serve t1"
   bin                | "bin 1"
@@ -94,6 +95,12 @@ test "food that one waiter bins is never served, reused or binned by another" {
   set_time_limit(120s)
   other = each("serve t1", "cancel t1", "bin 1")
   with_fries_to_reuse(() => check_concurrent("bin 1", other, reads: ["show"]))
+}
+
+test "an added dish never undoes what another waiter does at the same moment" {
+  set_time_limit(120s)
+  other = each("add t1 salad", "add t1 fries --revision 1", "amend t1 fries+no-salt", "serve t1")
+  with_fries_to_reuse(() => check_concurrent("add t1 salad", other, reads: ["show"]))
 }
 
 test "whatever fails, an amendment happens whole or not at all" {

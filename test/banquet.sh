@@ -44,6 +44,13 @@ one_each '^done .*fries'
 "$PROGRAM" serve wake > out
 one_each 'done at grill'
 
+"$PROGRAM" order gala $(dishes steak-frites+rare) > out
+"$PROGRAM" add gala $(dishes steak-frites+medium) > out
+one_each '^ordered .*steak+medium'
+one_each '^    #.*steak+rare .*waiting at grill'
+"$PROGRAM" cancel gala > out
+one_each '^caught .*steak+rare'
+
 [ "$("$PROGRAM" show)" = "no open orders
 thrown away: $guests x steak+medium" ]
 [ -z "$(ls -A stations/grill)$(ls -A stations/fryer)" ]

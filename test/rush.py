@@ -1,5 +1,5 @@
 #!/usr/bin/env python3
-"""A rush of real processes: waiters amend and bin at random while cooks claim, and some of each are killed.
+"""A rush of real processes: waiters amend, add and bin at random while cooks claim, and some of each are killed.
 
 Afterward, what the waiters were told has to agree with what the cooks did.
 """
@@ -34,6 +34,7 @@ FOODS = {
 told = []  # all that the waiters saw
 cooked = []  # all that the cooks saw
 spoiled = []  # the numbers that waiters binned
+added = []  # each dish that a waiter added to the party's order, with the revision that it made
 closing = threading.Event()
 
 
@@ -78,7 +79,15 @@ def wait_on(table):
         finished = re.findall(r"#(\d+) \S+ +done at", chase("amend", table, *dishes))
         if finished and random.random() < 0.3:
             spoil(random.choice(finished))
+        if random.random() < 0.15:
+            add_to_party(random.choice(list(FOODS)))
     return dishes
+
+
+def add_to_party(dish):
+    """All the waiters share this order, and none knows what the others have added."""
+    revision = re.search(r"party, revision (\d+)", chase("add", "party", dish))[1]
+    added.append((int(revision), dish))
 
 
 def spoil(number):
@@ -105,6 +114,7 @@ def set_spare_life(seconds):
 # At first no spare is kept, so that most amendments race a cook. Later ones mostly reuse food.
 set_spare_life(0)
 tables = ["t1", "t2", "t3", "t4"]
+chase("order", "party", "fries")
 with ThreadPoolExecutor(8) as pool:
     cooks = [pool.submit(cook, station) for station in STATIONS * 2]
     try:
@@ -125,8 +135,12 @@ assert too_late.keys() <= started.keys(), "a ticket was called started, but neve
 for word in ["started", "done"]:
     assert max(Counter(tickets(word, cooked)).values()) == 1, f"a ticket was {word} twice"
 
+added.sort()
+assert [revision for revision, _ in added] == list(range(2, len(added) + 2)), "an add was undone"
+party = ["fries"] + [dish for _, dish in added]
+
 served = []
-for table, dishes in zip(tables, last_asked):
+for table, dishes in zip(tables + ["party"], last_asked + [party]):
     plate = [number for number, _ in tickets("   ", [chase("serve", table)])]
     assert [started[number] for number in plate] == [food for dish in dishes for food in FOODS[dish]]
     served += plate
