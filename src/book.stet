@@ -5,7 +5,7 @@ part book_terms
 import error
 import json { Json }
 import ./food { Name, Request }
-import ./order { Dish, Order, Part, is_finished_as_asked, is_order_for }
+import ./order { Dish, Order, Part, is_extended, is_finished_as_asked, is_order_for }
 import ./ticket { Label, Progress, Sighting, Ticket, count_in }
 
 // No saved field has a default, or a book that had lost its orders would pass for an empty one.
@@ -281,6 +281,25 @@ pub fn Book.amend(edit self, name: Name, requests: [Request], seen: Int?) -> Boo
 
 // Accepts more dishes for an order, as an amendment that lists the ones that it has first.
 pub fn Book.add(edit self, name: Name, requests: [Request], seen: Int?) {
+  claim if fails { identical(self, old self) }
+  claim if (old @orders).first_where(order => order.name == name) is some(order) {
+    if seen is none or seen == order.revision { succeeds } else { fails or requests.is_empty() }
+  } else {
+    fails
+  }
+
+  // It gives up no ticket, and touches no other order.
+  claim identical(self, Book { ..old self, orders: @orders })
+  claim @orders.size == old @orders.size
+    and every i, order in old @orders { order.name == name or @orders[i] == order }
+
+  claim has_same_tickets(self, old self) and keeps_no_other(self, old self)
+  claim if succeeds and not requests.is_empty() {
+    any i, order in old @orders {
+      order.name == name and is_extended(@orders[i], order, requests)
+    }
+  }
+
   _ = @amend(name, @dishes(name).map(dish => dish.request()) + requests, seen)
 }
 

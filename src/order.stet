@@ -1,6 +1,6 @@
 // An order as it was last accepted, and the ticket that stands behind each of its components.
 import json { Json }
-import ./food { Name, Recipe, Request }
+import ./food { Food, Name, Recipe, Request }
 import ./ticket { Label, Progress, Ticket, count_in }
 
 // One component of one dish. A ticket is moved into a part and out of it, and never shared. Its
@@ -81,6 +81,44 @@ fn Dish.new(request: Request) -> Dish {
   }
 }
 
+// Has each part of a new dish take over from the first of the unused parts that has its food.
+fn Dish.carry_on(edit self, edit unused: List<Part>) {
+  proved require is_untouched(self)
+  claim @title == old @title and @parts.size == old @parts.size
+  claim every i in 0..@parts.size { @parts[i].recipe == (old @parts)[i].recipe }
+  claim if (old unused).is_empty() { is_untouched(self) }
+  claim every had in unused { (old unused).has(had) }
+  claim every part in @parts {
+    part.ticket is none
+      or any had in old unused { had.ticket == part.ticket and had.place == part.place }
+  }
+
+  claim every label: Label {
+    @count(label) + unused.sum(had => had.count(label)) == (old unused).sum(had => had.count(label))
+  }
+
+  claim every place: Int {
+    @count_placed(place) + unused.count(had => had.place == place)
+      == (old unused).count(had => had.place == place)
+  }
+
+  claim every wanted: Food {
+    count_food(unused, wanted)
+      == max(count_food(old unused, wanted) - count_food(old @parts, wanted), 0)
+  }
+
+  for part_at, edit part in @parts {
+    invariant every wanted: Food {
+      count_food(unused, wanted)
+        == max(count_food(old unused, wanted) - count_food((old @parts)[..part_at], wanted), 0)
+    }
+
+    if unused.find_where(had => had.recipe.food == part.recipe.food) is some(at) {
+      part.carry_on(unused.remove(at))
+    }
+  }
+}
+
 // What it was ordered as, whatever the menu says now.
 pub fn Dish.request(self) -> Request {
   Request { title: @title, recipes: @parts.map(part => part.recipe) }
@@ -132,10 +170,31 @@ pub fn Order.amend(edit self, requests: [Request]) -> List<Ticket> {
     every part in dish.parts { part.ticket is none or (old self).had_in_place(part) }
   }
 
+  claim @revision == old @revision + 1
+  claim every i in 0..requests.size { is_ordered_as(@dishes[i], requests[i]) }
+
+  // If it only adds dishes, nothing is given up, and they get nothing that the others had.
+  spec only_adds = begins_with(requests, old @dishes)
+  claim if only_adds {
+    result.is_empty() and every i in (old @dishes.size)..@dishes.size { is_untouched(@dishes[i]) }
+  }
+
   var unused = @parts().sorted_by(part => part.rank())
   @dishes = requests.map(request => Dish.new(request))
-  for edit dish in @dishes {
+  for dish_at, edit dish in @dishes {
     invariant every had in unused { (old self).has_part(had) }
+    invariant if only_adds {
+      every wanted: Food {
+        count_food(unused, wanted) == (old @dishes)[min(dish_at, old @dishes.size)..].sum(
+          had => count_food(had.parts, wanted)
+        )
+      }
+    }
+
+    invariant if only_adds {
+      every i in (old @dishes.size)..@dishes.size { is_untouched(@dishes[i]) }
+    }
+
     invariant every label: Label {
       @count(label) + unused.sum(had => had.count(label)) == (old self).count(label)
     }
@@ -145,27 +204,37 @@ pub fn Order.amend(edit self, requests: [Request]) -> List<Ticket> {
         <= (old self).count_placed(place)
     }
 
-    for edit part in dish.parts {
-      if unused.find_where(had => had.recipe.food == part.recipe.food) is some(at) {
-        part.carry_on(unused.remove(at))
+    prove if only_adds and dish_at < old @dishes.size {
+      every wanted: Food {
+        count_food(dish.parts, wanted) == count_food((old @dishes)[dish_at].parts, wanted)
       }
     }
+
+    proof has_some_food(unused)
+    dish.carry_on(edit unused)
   }
 
+  proof has_some_food(unused)
   @pass_on_places(unused)
   @revision += 1
-  dropped = unused.filter_map(part => part.ticket)
-  prove every label: Label {
-    count_in(dropped, label) == unused.sum(had => had.count(label))
+  ranked_tickets(unused)
+}
+
+// Their tickets, with those that are furthest along first.
+fn ranked_tickets(parts: [Part]) -> List<Ticket> {
+  claim result.size <= parts.size
+  claim every label: Label {
+    count_in(result, label) == parts.sum(part => part.count(label))
   }
 
-  dropped.sorted_by(held => held.rank())
+  parts.filter_map(part => part.ticket).sorted_by(held => held.rank())
 }
 
 // Gives the places of these parts to new ones at the same station, the earliest to the first
 // listed.
 fn Order.pass_on_places(edit self, given_up: [Part]) {
   claim @name == old @name and @dishes.size == old @dishes.size
+  claim if given_up.is_empty() { @dishes == old @dishes }
   claim every j, dish in old @dishes {
     @dishes[j].parts.size == dish.parts.size and every k, part in dish.parts {
       @dishes[j].parts[k].recipe == part.recipe
@@ -220,6 +289,9 @@ pub fn Order.parts(self) -> List<Part> {
   }
 
   claim every part in result { @has_part(part) }
+  claim every wanted: Food {
+    count_food(result, wanted) == @dishes.sum(dish => count_food(dish.parts, wanted))
+  }
 
   @dishes.flat_map(dish => copy dish.parts)
 }
@@ -268,4 +340,39 @@ pub spec fn Dish.count_placed(self, place: Int) -> Int { @parts.count(part => pa
 
 spec fn count_vacant(vacant: Map<Name, List<Int>>, place: Int) -> Int {
   vacant.values().sum(places => places.count(free => free == place))
+}
+
+// The next revision has the same dishes and then these, which have no tickets or places yet.
+pub spec fn is_extended(order: Order, earlier: Order, requests: [Request]) -> Bool {
+  had = earlier.dishes.size
+  order.name == earlier.name
+    and order.revision == earlier.revision + 1
+    and order.dishes.size == had + requests.size
+    and (every i in 0..had { is_ordered_as(order.dishes[i], earlier.dishes[i].request()) })
+    and every i in 0..requests.size {
+      is_ordered_as(order.dishes[had + i], requests[i]) and is_untouched(order.dishes[had + i])
+    }
+}
+
+spec fn is_ordered_as(dish: Dish, request: Request) -> Bool {
+  dish.title == request.title
+    and dish.parts.size == request.recipes.size
+    and every i in 0..dish.parts.size { dish.parts[i].recipe == request.recipes[i] }
+}
+
+spec fn is_untouched(dish: Dish) -> Bool {
+  every part in dish.parts { part.ticket is none and part.place is none }
+}
+
+// Whether the requests begin with the food of all of these dishes.
+spec fn begins_with(requests: [Request], dishes: [Dish]) -> Bool {
+  dishes.size <= requests.size and every i in 0..dishes.size { is_dish_for(dishes[i], requests[i]) }
+}
+
+spec fn count_food(parts: [Part], wanted: Food) -> Int {
+  parts.count(part => part.recipe.food == wanted)
+}
+
+proof fn has_some_food(parts: [Part]) {
+  claim parts.is_empty() or count_food(parts, parts[0].recipe.food) > 0
 }

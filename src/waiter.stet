@@ -181,8 +181,18 @@ pub fn amend(kitchen: Path, offered: Menu, name: Name, dishes: [Text], seen: Int
 }
 
 pub fn add(kitchen: Path, offered: Menu, name: Name, dishes: [Text], seen: Int?) -> Text {
+  claim before Book.add(_, extended, requests, revision) {
+    extended == name and are_kept_or_split(dishes, [], requests) and revision == seen
+  }
+
+  claim if succeeds {
+    Book.add.calls.size == 1 and after Book.add(_, _, _, _) returned _ { Turn.accept returned _ }
+  }
+
+  claim if succeeds { tells_the_news(result) }
+
   var turn = begin(kitchen, offered)
-  requests = dishes.map(typed => offered.split(typed))
+  requests = requests_for(dishes, [], offered)  // None of them is a dish that's kept.
   due_before = due_times(turn, offered)
   revision = turn.book.order(name).revision
   turn.book.add(name, requests, seen)
