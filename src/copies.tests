@@ -1,5 +1,8 @@
 // Tickets that have several files at their station, as when a backup is copied over the kitchen.
-import server/scenarios { read_file, run_command, start_command, wait, write_file }
+import sim
+import server/scenarios {
+  power_loss, read_file, remove_file, run_command, start_command, wait, write_file,
+}
 import ./scenes { chase, cook_all, in_kitchen }
 
 with scenarios
@@ -34,5 +37,98 @@ test "a restored ticket that was finished isn't cooked again, or called caught" 
       t1: canceled
       wasted: #1 fries, unless an order wants it in time
       """
+  })
+}
+
+// Started food is further along than a withdrawal, which can't undo the cooking.
+const stages: List<Text> = ["draft", "waiting", "withdrawn", "cooking", "done"]
+
+fn order_fries_with_files(names: [Text]) {
+  contents = order_fries()
+  remove_file("stations/fryer/1.waiting")
+  for name in names { write_file("stations/fryer/1.{name}", contents) }
+}
+
+const cook = "station fryer --timer --until-idle"
+
+// Returns how each command ends, in a kitchen where #1 has these files.
+fn outcomes(names: [Text], commands: Str) -> List<Text> {
+  var results = List<Text>()
+  in_kitchen(() => {
+    order_fries_with_files(names)
+    for command in commands.split(',') {
+      result = run_command(command)
+      results.push("{result.exit_code} {result.stderr} {result.stdout}")
+    }
+  })
+
+  results
+}
+
+test "whichever files a ticket has, all goes as if it had just the one that's furthest along" {
+  set_time_limit(120s)
+  names = stages.filter(_ => each(false, true))
+  furthest = names.last() else return
+  commands = each(
+    "{cook},show,{cook},serve t1,{cook},show",
+    "cancel t1,{cook},order t2 fries fries,{cook},serve t2,show",
+    "amend t1 salad,bin 1,{cook},bin 1,{cook},show",
+  )
+
+  expect outcomes(names, commands) == outcomes([furthest], commands)
+}
+
+// This cook takes no time, since a file operation fails if it's paused for minutes.
+const quick_cook = "station fryer --until-idle"
+
+fn answer_to(command: Str) -> Text {
+  result = run_command(command, input: "\n1\n")
+  expect (result.exit_code, result.stderr) == (0, "")
+  result.stdout
+}
+
+test "wherever serving and a cook cut into each other, no copy of the served ticket is cooked" {
+  set_time_limit(120s)
+  in_kitchen(() => {
+    order_fries_with_files(["waiting", "cooking", "done"])
+    (paused, other, last) = each(("serve t1", quick_cook, 200), (quick_cook, "serve t1", 40))
+    operation = each(1..=last)
+    (first, second) =
+      sim.pause_at_file_operation(operation, 1m, () => answer_to(paused), _ => answer_to(other))
+
+    if operation == last { expect second is none }  // So no operation was left out.
+    expect not (first + (second else "")).contains("when it's done")
+  })
+}
+
+test "whatever fails while a ticket is served, no copy of it is left to be cooked" {
+  in_kitchen(() => {
+    order_fries_with_files(["waiting", "cooking", "done"])
+    _ = simulate(() => run_command("serve t1"))
+    power_loss()
+    expect cook_all("fryer") == ""
+  })
+}
+
+test "wherever a claim and a restore cut into a cook or a waiter, the ticket is started once" {
+  set_time_limit(120s)
+  in_kitchen(() => {
+    backup = order_fries()
+    (paused, last) = each(("cancel t1", 200), (quick_cook, 80))
+    operation = each(1..=last)
+    (first, second) = sim.pause_at_file_operation(
+      operation,
+      1m,
+      () => answer_to(paused),
+      _ => {
+        said = answer_to(quick_cook)
+        if said.contains("started") { write_file("stations/fryer/1.waiting", backup) }
+        said
+      },
+    )
+
+    if operation == last { expect second is none }  // So no operation was left out.
+    told = first + (second else "") + cook_all("fryer")
+    expect told.count("started #1") + told.count("caught") == 1
   })
 }
