@@ -17,6 +17,7 @@
 11. Cooks start waiting tickets in the order of their places, which is the order that due times assume.
 12. Adding never takes a dish or any food away from an order, and never makes another table wait longer.
 13. Adding never undoes another waiter's change, even one that's made at the same moment.
+14. A started ticket is never started again, or called caught, because it has a second file at its station.
 
 ## Other rules
 - An order's dishes are served together, and its name is free again once it's served or canceled.
@@ -39,6 +40,7 @@
 - Food's times are when its cook started it and finished it. Changing the files' permissions or owner, or hard-linking them, alters neither, and nor does a takeover. Food that an older build's station cooked may count as older than it is, but never as fresher than its file's change time.
 - A spare expires after the menu's `spare_seconds`, and is binned by the next terminal command. Food that an order still wants never expires.
 - Times are rounded up to whole minutes. They assume the menu's number of cooks, and that a late cook is about to finish.
+- A ticket's files rank as draft, waiting, withdrawn, cooking and done, and the last that it has counts. The others stay until the ticket leaves the book.
 - While a ticket in the book is missing from its own station's folder, but has a file in another's, each terminal command that uses the book exits with 1, and deletes and orders nothing. It names the ticket and both stations. If its own folder has it too, the other file is deleted.
 - A ticket whose file was removed is reported as lost, and ordered again if it's still wanted. It counts as waste only if it was a spare, since nothing else says that it was started.
 - A ticket's file whose number isn't in the book, as when its order was removed from book.json, is deleted even if it's cooking.

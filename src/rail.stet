@@ -7,6 +7,8 @@
 // A station's claim and a terminal's withdrawal rename the same name, so the kernel lets just one
 // of them succeed. That's the only agreement between the two, and neither ever waits for the other.
 // The stages share a folder because a power cut can leave half of a move between two.
+//
+// Restoring a backup can give a ticket several files. Then the one that's furthest along counts.
 import error
 import file_details
 import io
@@ -14,7 +16,8 @@ import json
 import ./food { Name }
 import ./ticket { Sighting, Ticket }
 
-pub type Stage = draft | waiting | cooking | done | withdrawn
+// Each is further along than the one before. A withdrawn copy doesn't undo any cooking.
+pub type Stage = draft | waiting | withdrawn | cooking | done
 
 pub table can_move(from: Stage, to: Stage) -> Bool {
   :draft   | :waiting               => true
@@ -62,7 +65,7 @@ pub fn all(kitchen: Path) -> List<Rail> {
 // Whether a station has a ticket that's neither done nor withdrawn.
 pub fn has_work(kitchen: Path, station: Name) -> Bool {
   found = all(kitchen).first_where(each_rail => each_rail.station == station) else return false
-  found.list().any(entry => entry.stage is :draft | :waiting | :cooking)
+  furthest(found.list()).any(entry => entry.stage is :draft | :waiting | :cooking)
 }
 
 // Fails if a ticket's file has been moved to another station. It would otherwise pass for lost at
@@ -98,9 +101,26 @@ pub proof fn name_reads_back(number: Int, stage: Stage) {
   claim parse_name(file_name(number, stage)) == Entry { number, stage }
 }
 
-// Returns the tickets, oldest first. It may miss one that's being renamed, which `locate` doesn't.
+// Returns the tickets' files, by number and then by stage. It may miss one that's being renamed,
+// which `locate` doesn't.
 pub fn Rail.list(self) -> List<Entry> {
-  io.list_names(@folder).filter_map(name => parse_name(name)).sorted_by(entry => entry.number)
+  entries = io.list_names(@folder).filter_map(name => parse_name(name))
+  entries.sorted_by(entry => (entry.number, Int(entry.stage)))
+}
+
+// Whether the ticket at this position in a listing has another file that's further along.
+pub fn is_outdated(entries: [Entry], at: Size) -> Bool {
+  at + 1 < entries.size and entries[at + 1].number == entries[at].number
+}
+
+// Keeps just the file that counts for each ticket in a listing.
+pub fn furthest(entries: [Entry]) -> List<Entry> {
+  var kept = List<Entry>()
+  for at, entry in entries {
+    if not is_outdated(entries, at) { kept.push(entry) }
+  }
+
+  kept
 }
 
 // Returns false if the ticket isn't at that stage, as when someone else moved it first. Call `sync`
@@ -139,47 +159,54 @@ pub fn Rail.sync(self) {
   io.sync(@folder)
 }
 
-// Looks under each name in the order that a ticket goes through them, so it can't slip past.
+// Looks under each name in the order that a ticket goes through them, so it can't slip past, and
+// goes by the last that it finds.
 pub fn Rail.locate(self, number: Int) -> Sighting {
   claim before Rail.entered(at, sought, stage) {
     identical(at, self) and sought == number and every earlier: Stage {
-      if Int(Stage.waiting) <= Int(earlier) < Int(stage) {
-        Rail.entered(_, _, earlier) returned none
-      }
+      if Int(Stage.waiting) <= Int(earlier) < Int(stage) { Rail.entered(_, _, earlier) returned _ }
     }
   }
 
   claim if succeeds {
     match result {
-      :found(:waiting) => Rail.entered(_, _, :waiting) returned some(_)
-      :found(:cooking(since)) => Rail.entered(_, _, :cooking) returned some(since)
+      :found(:waiting) => Rail.entered(_, _, :waiting) returned some(_) and has_none_after(:waiting)
+      :withdrawn => Rail.entered(_, _, :withdrawn) returned some(_) and has_none_after(:withdrawn)
+      :found(:cooking(since)) =>
+        Rail.entered(_, _, :cooking) returned some(since) and has_none_after(:cooking)
       :found(:done(since)) => Rail.entered(_, _, :done) returned some(since)
-      :withdrawn => Rail.entered(_, _, :withdrawn) returned some(_)
-      :lost => Rail.entered(_, _, :withdrawn) returned none
+      :lost => has_none_after(:draft)
     }
   }
 
-  if @entered(number, :waiting) is not none { return :found(:waiting) }
-  if @entered(number, :cooking) is some(since) { return :found(:cooking(since)) }
-  if @entered(number, :done) is some(since) { return :found(:done(since)) }
-  if @entered(number, :withdrawn) is not none { :withdrawn } else { :lost }
+  var sighting: Sighting = :lost
+  if @entered(number, :waiting) is not none { sighting = :found(:waiting) }
+  if @entered(number, :withdrawn) is not none { sighting = :withdrawn }
+  if @entered(number, :cooking) is some(since) { sighting = :found(:cooking(since)) }
+  if @entered(number, :done) is some(since) { sighting = :found(:done(since)) }
+  sighting
+}
+
+spec fn has_none_after(stage: Stage) -> Bool {
+  every later: Stage {
+    if Int(later) > Int(stage) { Rail.entered(_, _, later) returned none }
+  }
 }
 
 // Races the station for a ticket. If the station has won, this says how far it has got.
 pub fn Rail.withdraw(self, number: Int) -> Sighting {
-  // The ticket is caught or it's started, and a winning rename is never reported as too late.
+  // The ticket is caught or it's started.
   claim if succeeds { result is not :found(:waiting) }
-  claim if succeeds and (Rail.move returned true) { result is :withdrawn }
   claim before Rail.move(at, moved, from, to) {
     identical(at, self) and moved == number and from is :waiting and to is :withdrawn
   }
 
-  // Any other answer is what was found after the rename had failed.
-  claim if succeeds and not (Rail.move returned true) { is_located(self, number, result) }
-  claim before Rail.locate(_, _) { last Rail.move returned false }
+  // The answer is what was found after the rename, which may only have moved an outdated copy.
+  claim if succeeds { is_located(self, number, result) }
+  claim before Rail.locate(_, _) { Rail.move returned _ }
 
   loop {
-    if @move(number, :waiting, :withdrawn) { return :withdrawn }
+    _ = @move(number, :waiting, :withdrawn)
     sighting = @locate(number)
     if sighting is not :found(:waiting) { return sighting }
   }

@@ -84,6 +84,10 @@ fn claim_waiting(at: Rail, number: Int) -> Held? {
       and Rail.move(_, number, :waiting, :cooking) returned true
   }
 
+  // An outdated copy isn't touched. It may even be a hard link to the file that counts.
+  claim before stamp(_, _, _) { last Rail.locate(_, number) returned :found(:waiting) }
+  claim before Rail.locate(_, _) { hold(_, number, :waiting) returned some(_) }
+
   // Food that seemed to have started when it was ordered would be taken off too soon.
   claim before Rail.move(_, _, _, _) {
     last stamp(_, _, :waiting) returned true
@@ -91,6 +95,7 @@ fn claim_waiting(at: Rail, number: Int) -> Held? {
   }
 
   held = try hold(at, number, :waiting)
+  if at.locate(number) is not :found(:waiting) { return none }
   if not stamp(at, held, :waiting) { return none }
   sync_stamp(held)
   if at.move(number, :waiting, :cooking) { held } else { none }
@@ -107,6 +112,9 @@ fn take_over(at: Rail, number: Int) -> Held? {
 
   // Its cook may have finished between the open and the lock.
   :found(:cooking(since)) = at.locate(number) else return none
+
+  // Or it was an outdated copy, and a terminal has just removed it and then the finished one.
+  if at.entered(number, :cooking) is none { return none }
   held.ticket.progress = :cooking(since)
   held
 }
@@ -189,14 +197,15 @@ fn take_next(at: Rail, edit line: List<Waiting>) -> Held? {
   }
 
   claim before claim_waiting(_, _) {
-    last Rail.list returned listed and every entry in listed {
+    last rail.furthest returned listed and every entry in listed {
       if entry.stage is :cooking { take_over(_, entry.number) returned none }
     }
   }
 
-  claim before line_up(_, entries, _) { last Rail.list returned listed and listed == entries }
+  claim before line_up(_, entries, _) { last rail.furthest returned listed and listed == entries }
+  claim before rail.furthest(entries) { last Rail.list returned listed and listed == entries }
 
-  entries = at.list()
+  entries = rail.furthest(at.list())
   for done, entry in entries {
     invariant every tried in entries[..done] {
       if tried.stage is :cooking { take_over(_, tried.number) returned none }

@@ -191,14 +191,18 @@ fn Turn.tidy_rails(self) {
     Map.of(tickets, held => ((copy held.recipe.station[..], held.number), held.place_in_line()))
   for (each_rail, entries) in listings {
     var drafts = List<(Int, Int)>()
-    for entry in entries {
+    for at, entry in entries {
+      is_outdated = rail.is_outdated(entries, at)
       if booked.get((each_rail.station, entry.number)) is some(place) {
-        if entry.stage is :draft { drafts.push((place, entry.number)) }
+        if entry.stage is :draft and not is_outdated { drafts.push((place, entry.number)) }
       } else if entry.stage is not :draft and entry.number >= @book.next_ticket {
         // Its number would be used again, and then its food would pass for another's.
         fail error.other("book.json is older than ticket #{entry.number} at {each_rail.station}")
       } else {
         each_rail.remove(entry)
+
+        // An outdated copy would be cooked if it outlasted the file that counts.
+        if is_outdated { each_rail.sync() }
       }
     }
 
