@@ -11,7 +11,7 @@
 5. Whatever an accepted order needs gets cooked, even if a terminal or a station dies or the power fails.
 6. Food that was started is served, kept as a spare or counted as waste. It never just disappears, except that removing an order from book.json, or deleting a ticket's file, may leave started food uncounted.
 7. No menu edit changes or removes a dish that a guest has ordered and still asks for.
-8. A spare is never reused once the menu's time has passed since it was finished.
+8. A spare is never reused once the menu's time has passed since it was finished. Nor is stale food, even if a cook has finished it since.
 9. Binned food is never served or reused, and counts as waste exactly once, even if a terminal dies or the power fails.
 10. No two components share a place, and a component that an order keeps never loses its own.
 11. Cooks start waiting tickets in the order of their places, which is the order that due times assume.
@@ -34,11 +34,12 @@
 - `amend`, `add` and `bin` give the delay of each other open order whose due time they changed, in whole minutes as shown, oldest first.
 - `bin` throws away finished food, an order's or a spare. The order gets the same component again, as it was ordered, and keeps its revision and its other food. A number that's typed twice counts once. If any isn't such food, it names the first that was typed, and bins none.
 - Binning a spare takes no food from the order that gave it up, so that order isn't shown. A number that doesn't fit in 64 bits is a wrong command line.
-- Started food is always finished, even if nobody wants it. If its cook leaves, another takes it over within 2 seconds of being free.
+- Started food is always finished, even if nobody wants it, unless it's binned as stale. If its cook leaves, another takes it over within 2 seconds of being free.
 - Food that's still cooking may be reused, as finished food may. Modifications are matched for each component, and not for the whole dish.
 - A spare goes to the oldest order whose own ticket for that food hasn't been started. Food is never taken from an order that still wants it.
 - Food's times are when its cook started it and finished it. Changing the files' permissions or owner, or hard-linking them, alters neither, and nor does a takeover. Food that an older build's station cooked may count as older than it is, but never as fresher than its file's change time.
-- A spare expires after the menu's `spare_seconds`, and is binned by the next terminal command. Food that an order still wants never expires.
+- A spare that's expired or stale is binned by the next terminal command, by that command's menu and the ticket's own cooking time. Food that an order still wants is kept, however old it is.
+- Unfinished food that's binned no longer counts in the due times. A cook who still has it is told on finishing that it's lost.
 - Times are rounded up to whole minutes. They assume the menu's number of cooks, and that a late cook is about to finish.
 - A ticket's files rank as draft, waiting, withdrawn, cooking and done, and the last that it has counts. The others stay until the ticket leaves the book.
 - While a ticket in the book is missing from its own station's folder, but has a file in another's, each terminal command that uses the book exits with 1, and deletes and orders nothing. It names the ticket and both stations. If its own folder has it too, the other file is deleted.

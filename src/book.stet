@@ -395,7 +395,7 @@ fn Book.check_finished(self, numbers: [Int]) {
   claim succeeds == every number in numbers { @has_finished(number) }
 
   kept = @orders.flat_map(order => order.tickets()) + @spares.map(spare => spare.ticket)
-  finished = Set.of(kept.filter(held => held.progress is :done(_)).map(held => held.number))
+  finished = Set.of(kept.filter(held => held.progress is :done(_, _)).map(held => held.number))
   prove every held: Ticket { kept.has(held) == @keeps(held) }
   prove every number: Int { finished.has(number) == @has_finished(number) }
   if numbers.first_where(number => not finished.has(number)) is some(first) {
@@ -630,7 +630,7 @@ pub fn Book.settle<E>(
 
   @join_line()
   @chase(withdraw)
-  @bin_stale_spares(now, spare_life)
+  @bin_old_spares(now, spare_life)
   @reuse(withdraw)
   @order_remainder()
 }
@@ -715,7 +715,7 @@ fn Book.chase<E>(edit self, withdraw: fn(Ticket) -> Sighting fails E) {
   }
 }
 
-fn Book.bin_stale_spares(edit self, now: Moment, life: Duration) {
+fn Book.bin_old_spares(edit self, now: Moment, life: Duration) {
   claim has_counted_waste(self, old self)
   claim has_fresh_spares(self, now, life)
   claim has_same_tickets(self, old self)
@@ -728,7 +728,7 @@ fn Book.bin_stale_spares(edit self, now: Moment, life: Duration) {
       @count(label) + count_left(spares[at..], label) == (old self).count(label)
     }
 
-    if spare.ticket.progress is :done(since) and now - since >= life {
+    if spare.ticket.is_too_old(now, life) {
       @write_off(spare, :binned)
     } else {
       @spares.push(spare)

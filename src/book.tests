@@ -37,7 +37,7 @@ type Step =
 
 type Fate = on_rail(Progress) | withdrawn | served | binned
 
-data Portion { food: Text, fate: Fate }
+data Portion { food: Text, fate: Fate, is_stale: Bool = false }
 
 type Service {
   book: Book = Book.new(),
@@ -48,8 +48,12 @@ type Service {
 
 const spare_life = 10m
 
+fn Portion.is_too_old(self, now: Moment) -> Bool {
+  @is_stale or (@fate is :on_rail(:done(since, _)) and now - since >= spare_life)
+}
+
 fn advance(edit portion: Portion, now: Moment) {
-  if portion.fate is :on_rail(:cooking(_)) { portion.fate = :on_rail(:done(now)) }
+  if portion.fate is :on_rail(:cooking(since)) { portion.fate = :on_rail(:done(now, since)) }
   if portion.fate is :on_rail(:waiting) { portion.fate = :on_rail(:cooking(now)) }
 }
 
@@ -85,6 +89,10 @@ fn Service.settle(edit self, is_outrun: Bool) {
     edit portion = @portion(event.ticket.number)
     expect (event.outcome is :caught) == (portion.fate is :withdrawn)
     if event.outcome is :too_late | :reused(_) { expect portion.fate is not :on_rail(:waiting) }
+    if event.outcome is :binned | :reused(_) {
+      expect portion.is_too_old(@now) == (event.outcome is :binned)
+    }
+
     if event.outcome is :binned | :spoiled { portion.fate = :binned }
   }
 
@@ -101,7 +109,7 @@ fn Service.catch_up(edit self) {
 }
 
 fn Service.serve(edit self, name: Name) {
-  is_done = @book.order(name).tickets().all(held => @locate(held.number) is :found(:done(_)))
+  is_done = @book.order(name).tickets().all(held => @locate(held.number) is :found(:done(_, _)))
   if not is_done {
     expect @book.serve(name) fails :not_ready(_)
     return
@@ -113,7 +121,7 @@ fn Service.serve(edit self, name: Name) {
 
 fn Service.bin(edit self, numbers: [Int]) {
   unfinished =
-    numbers.first_where(number => @portions.get(number)?.fate is not some(:on_rail(:done(_))))
+    numbers.first_where(number => @portions.get(number)?.fate is not some(:on_rail(:done(_, _))))
   if unfinished is some(first) {
     _ = @book.bin(numbers) catch Refusal(refusal) {
       expect refusal == :not_finished(first)
@@ -126,6 +134,24 @@ fn Service.bin(edit self, numbers: [Int]) {
   _ = @book.bin(numbers)
   @settle(false)
   for number in numbers { expect @portion(number).fate is :binned }
+}
+
+// Food goes stale as the time passes, and stays so.
+fn Service.pass_time(edit self) {
+  @now += 6m
+  for _, edit portion in @portions {
+    cooking_time = if portion.food.starts_with("steak") {
+      8m
+    } else if portion.food == "salad" {
+      2m
+    } else {
+      3m
+    }
+
+    if portion.fate is :on_rail(:cooking(since)) and @now >= since + cooking_time + spare_life {
+      portion.is_stale = true
+    }
+  }
 }
 
 fn Service.take_step(edit self, step: Step) {
@@ -158,7 +184,7 @@ fn Service.take_step(edit self, step: Step) {
     :cook_everything => for number in @portions.keys() {
       for _ in 0..2 { advance(edit @portion(number), copy @now) }
     }
-    :pass_time => @now += 6m
+    :pass_time => @pass_time()
   }
 
   @catch_up()
@@ -186,7 +212,7 @@ fn Service.check_rules(self) {
     expect not plated.any(
       other => @portion(other) == Portion { food: spare.food, fate: :on_rail(:waiting) }
     )
-    if spare.fate is :on_rail(:done(since)) { expect @now - since < spare_life }
+    expect not spare.is_too_old(@now)
   }
 }
 
@@ -365,7 +391,7 @@ fn range_of(size: Int) -> List<Int> { List.filled_by(size, i => i) }
 fn Service.stages(self, name: Name) -> List<(Int, Int)> {
   found = @book.orders.first_where(order => order.name == name) else return []
   found.tickets().map(held => match @locate(held.number) {
-    :found(:done(_)) => (0, held.number)
+    :found(:done(_, _)) => (0, held.number)
     :found(:cooking(_)) => (1, held.number)
     else => (2, 0)
   })

@@ -201,7 +201,7 @@ pub spec fn Book.keeps(self, held: Ticket) -> Bool {
 
 spec fn Book.has_finished(self, number: Int) -> Bool {
   any held: Ticket {
-    @keeps(held) and held.number == number and held.progress is :done(_)
+    @keeps(held) and held.number == number and held.progress is :done(_, _)
   }
 }
 
@@ -213,8 +213,17 @@ spec fn keeps_no_other(book: Book, earlier: Book) -> Bool {
 }
 
 spec fn has_fresh_spares(book: Book, now: Moment, life: Duration) -> Bool {
-  every spare in book.spares {
-    if spare.ticket.progress is :done(since) { now - since < life }
+  every spare in book.spares { is_fresh(spare.ticket, now, life) }
+}
+
+// It's neither stale nor expired.
+spec fn is_fresh(held: Ticket, now: Moment, life: Duration) -> Bool {
+  match held.progress {
+    :waiting => true
+    :cooking(started) => now - started - held.recipe.cooking_time() < life
+    :done(finished, none) => now - finished < life
+    :done(finished, some(started)) =>
+      now - finished < life and finished - started - held.recipe.cooking_time() < life
   }
 }
 

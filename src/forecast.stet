@@ -15,7 +15,7 @@ pub fn Forecast.new(tickets: [Ticket], stations: Map<Name, Station>, now: Moment
   var time_left = Map<Int, Duration>(), busy_cooks = Map<Name, Heap<Duration>>()
   for held in tickets.sorted_by(each_ticket => each_ticket.rank_in_line()) {
     var left = held.time_left(now)
-    if held.progress is not :done(_) {
+    if held.progress is not :done(_, _) {
       edit busy = busy_cooks.get_or_insert(held.recipe.station, Heap())
 
       // Someone still has to finish the tickets of a station that has left the menu.

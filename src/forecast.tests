@@ -25,7 +25,8 @@ test "a station's cooks work side by side" {
 }
 
 test "cooking that's been done counts, and finished food keeps no cook busy" {
-  expect minutes(["fries", "fries", "fries"], [:done(noon), :cooking(noon - 70s)]) == [0, 2, 5]
+  expect minutes(["fries", "fries", "fries"], [:done(noon, none), :cooking(noon - 70s)])
+    == [0, 2, 5]
 }
 
 test "a started ticket holds up an older one that's waiting" {

@@ -26,17 +26,14 @@ claim never uses files except [
   io.sync_all,
   Rail.remove,
   Rail.move,
+  Rail.finish,
 ]
 
-claim never uses Rail.move except [
-  Rail.withdraw,
-  terminal.Turn.tidy_rails,
-  station.claim_waiting,
-  station.finish,
-]
+claim never uses Rail.move except [Rail.withdraw, terminal.Turn.tidy_rails, station.claim_waiting]
 
-claim never uses station.stamp except [station.claim_waiting, station.finish]
-claim never uses Rail.remove except [terminal.Turn.tidy_rails]
+claim never uses station.stamp except [station.claim_waiting]
+claim never uses Rail.finish except [station.finish]
+claim never uses Rail.remove except [terminal.Turn.tidy_rails, Rail.finish]
 claim never uses Rail.withdraw except [terminal.Turn.settle]
 claim never uses rail.write_drafts except [terminal.Turn.settle]
 
@@ -82,7 +79,7 @@ fn run(kitchen: Path, command: Command) {
 
   claim before report.served(shown) {
     every dish in shown.dishes {
-      every part in dish.parts { part.ticket is some(held) and held.progress is :done(_) }
+      every part in dish.parts { part.ticket is some(held) and held.progress is :done(_, _) }
     }
   }
 

@@ -63,11 +63,13 @@ fn Part.rank(self) -> (Int, Int) {
 pub fn Dish.is_ready(self) -> Bool {
   claim result == every part in @parts { is_finished_as_asked(part) }
 
-  @parts.all(part => part.ticket is some(held) and held.progress is :done(_))
+  @parts.all(part => part.ticket is some(held) and held.progress is :done(_, _))
 }
 
 pub spec fn is_finished_as_asked(part: Part) -> Bool {
-  part.ticket is some(held) and held.progress is :done(_) and held.recipe.food == part.recipe.food
+  part.ticket is some(held)
+    and held.progress is :done(_, _)
+    and held.recipe.food == part.recipe.food
 }
 
 fn Dish.new(request: Request) -> Dish {

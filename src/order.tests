@@ -22,7 +22,7 @@ test "a dish is ready once its last component is done" {
 
   for number in 0..2 {
     expect not order.is_ready()
-    order.dishes[0].parts[number].set_progress(:done(Moment.epoch()))
+    order.dishes[0].parts[number].set_progress(:done(Moment.epoch(), none))
   }
 
   expect order.is_ready()

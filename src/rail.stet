@@ -4,6 +4,8 @@
 //     draft -> waiting -> cooking -> done
 //                      -> withdrawn
 //
+// Only the step to done writes a new file instead, as `finish` explains.
+//
 // A station's claim and a terminal's withdrawal rename the same name, so the kernel lets just one
 // of them succeed. That's the only agreement between the two, and neither ever waits for the other.
 // The stages share a folder because a power cut can leave half of a move between two.
@@ -14,7 +16,7 @@ import file_details
 import io
 import json
 import ./food { Name }
-import ./ticket { Sighting, Ticket }
+import ./ticket { Sighting, Slip, Ticket }
 
 // Each is further along than the one before. A withdrawn copy doesn't undo any cooking.
 pub type Stage = draft | waiting | withdrawn | cooking | done
@@ -22,7 +24,6 @@ pub type Stage = draft | waiting | withdrawn | cooking | done
 pub table can_move(from: Stage, to: Stage) -> Bool {
   :draft   | :waiting               => true
   :waiting | :cooking or :withdrawn => true
-  :cooking | :done                  => true
   _        | _                      => false
 }
 
@@ -145,6 +146,35 @@ pub fn Rail.move(self, number: Int, from: Stage, to: Stage) -> Bool {
   true
 }
 
+// Marks a ticket as done, durably, or returns false if it's no longer cooking. The new file's time
+// is the finish, and the start is written inside. Stamping the old file would lose the start, and a
+// power cut could tear a write to it.
+pub fn Rail.finish(self, held: Ticket) -> Bool {
+  claim before io.save(path, contents, durable) {
+    identical(path, @file(held.number, :done))
+      and durable
+      and last Rail.entered(_, held.number, :cooking) returned some(since)
+      and json.spells(contents, Slip { ..held.slip(), started: since })
+  }
+
+  claim before Rail.remove(at, entry) {
+    identical(at, self)
+      and entry == Entry { number: held.number, stage: :cooking }
+      and io.save returned _
+  }
+
+  claim if succeeds { result == (io.save returned _) }
+
+  started = @entered(held.number, :cooking) else return false
+  contents = json.encode(Slip { ..held.slip(), started })
+  io.save(@file(held.number, :done), contents) catch io.Error { reason: :missing, .. } {
+    return false
+  }
+
+  @remove(Entry { number: held.number, stage: :cooking })
+  true
+}
+
 pub fn Rail.remove(self, entry: Entry) {
   claim before io.remove(path, _) { identical(path, @file(entry.number, entry.stage)) }
 
@@ -174,8 +204,10 @@ pub fn Rail.locate(self, number: Int) -> Sighting {
       :withdrawn => Rail.entered(_, _, :withdrawn) returned some(_) and has_none_after(:withdrawn)
       :found(:cooking(since)) =>
         Rail.entered(_, _, :cooking) returned some(since) and has_none_after(:cooking)
-      :found(:done(since)) => Rail.entered(_, _, :done) returned some(since)
-      :lost => has_none_after(:draft)
+      :found(:done(since, _)) => Rail.entered(_, _, :done) returned some(since)
+        and last Rail.read_done(_, number, _) returned found
+        and found == result
+      :lost => has_none_after(:draft) or Rail.read_done returned :lost
     }
   }
 
@@ -183,8 +215,27 @@ pub fn Rail.locate(self, number: Int) -> Sighting {
   if @entered(number, :waiting) is not none { sighting = :found(:waiting) }
   if @entered(number, :withdrawn) is not none { sighting = :withdrawn }
   if @entered(number, :cooking) is some(since) { sighting = :found(:cooking(since)) }
-  if @entered(number, :done) is some(since) { sighting = :found(:done(since)) }
+  if @entered(number, :done) is some(since) { sighting = @read_done(number, since) }
   sighting
+}
+
+fn Rail.read_done(self, number: Int, since: Moment) -> Sighting {
+  claim before io.read(path, _) { identical(path, @file(number, :done)) }
+  claim if succeeds {
+    if result is :found(:done(finished, started)) {
+      finished == since and any io.read(_, _) returned read_back {
+        every written: Slip {
+          if json.spells(read_back, written) { started == written.started }
+        }
+      }
+    } else {
+      result is :lost and io.read failed _
+    }
+  }
+
+  contents = io.read(@file(number, :done)) catch io.Error { reason: :missing, .. } { return :lost }
+  slip = json.decode<Slip>(contents) catch _ { return :found(:done(since, none)) }
+  :found(:done(since, slip.started))
 }
 
 spec fn has_none_after(stage: Stage) -> Bool {
@@ -219,8 +270,8 @@ pub spec fn is_located(at: Rail, number: Int, sighting: Sighting) -> Bool {
 }
 
 // Returns none if the ticket isn't at that stage. A cook stamps the file's modification time just
-// before each rename. The change time won't do, since chmod, chown and link set it too, but it does
-// bound a stamp from a clock that was ahead.
+// before it claims it. The change time won't do, since chmod, chown and link set it too, but it
+// does bound a stamp from a clock that was ahead.
 pub fn Rail.entered(self, number: Int, stage: Stage) -> Moment? {
   claim before file_details.metadata(path, _) { identical(path, @file(number, stage)) }
   claim if succeeds { (result is none) == (file_details.metadata returned none) }

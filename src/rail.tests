@@ -4,7 +4,7 @@ import sim
 import system { FileTime }
 import server/scenarios { main_host, power_loss, read_file, run_command, wait, write_file }
 import ./samples { menu_json }
-import ./scenes { abandon_kitchen, chase, cook_all, in_kitchen, refusal, start_one }
+import ./scenes { abandon_kitchens, chase, cook_all, in_kitchen, refusal, start_one }
 
 with scenarios
 
@@ -152,8 +152,7 @@ fn entries(at: Rail) -> List<Entry> { main_host().run_function(() => at.list()) 
 
 test "whichever ticket is moved to another station, no command changes a file until it's back" {
   in_kitchen(() => {
-    abandon_kitchen(".")
-    abandon_kitchen("twin")
+    abandon_kitchens([".", "twin"])
     number = each(1..=8)
     home = rails().first_where(at => entries(at).any(entry => entry.number == number))
       else panic("it has a file")

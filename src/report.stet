@@ -112,7 +112,7 @@ fn whereabouts(held: Ticket) -> Text {
   stage = match held.progress {
     :waiting => "waiting"
     :cooking(_) => "cooking"
-    :done(_) => "done"
+    :done(_, _) => "done"
   }
 
   "{stage} at {held.recipe.station}"

@@ -31,9 +31,14 @@ pub fn start_one(station: Str) {
   expect run_command("station {station} --until-idle", input: "\n").stdout.contains("started #")
 }
 
-// Fills a folder as a terminal might have left it on dying ten minutes ago. It has tickets in each
-// part of the book and at each stage, but the file of #9 is gone, and #10 has been served.
-pub fn abandon_kitchen(folder: Str) {
+// Fills each folder as a terminal might have left it on dying ten minutes ago. It has tickets in
+// each part of the book and at each stage, but the file of #9 is gone, and #10 has been served.
+pub fn abandon_kitchens(folders: [Str]) {
+  for folder in folders { write_abandoned_kitchen(folder) }
+  wait(10m)
+}
+
+fn write_abandoned_kitchen(folder: Str) {
   (fries, salad) = (recipe_json("fries"), recipe_json("salad"))
   dishes = [(1, "fries"), (2, "fries"), (3, "fries"), (4, "salad"), (9, "salad")].map(
     ((number, title)) => """
@@ -61,7 +66,6 @@ pub fn abandon_kitchen(folder: Str) {
   }
 
   for name in ["4.draft", "8.done"] { write_file("{folder}/stations/larder/{name}", salad) }
-  wait(10m)
 }
 
 // Fills the kitchen as the build before places would have, with orders t1, t2 and so on, which have

@@ -54,25 +54,18 @@ fn hold(at: Rail, number: Int, stage: Stage) -> Held? {
   Held { ticket: slip.ticket(number), file }
 }
 
-// Records the time at which the food is started or finished. Returns false if the ticket has left
-// that stage, as when another cook had it between our open and our lock.
-fn stamp(at: Rail, held: Held, stage: Stage) -> Bool {
-  claim before io.File.resize(_, size) {
-    last io.File.size returned size and Rail.entered(_, held.ticket.number, stage) returned some(_)
+// Records the time at which the food is started.
+fn stamp(held: Held) {
+  claim before io.File.resize(_, size) { last io.File.size returned size }
+  claim if succeeds {
+    io.File.resize returned _ and after io.File.resize(_, _) returned _ { io.File.sync called }
   }
-
-  claim if succeeds { result == (io.File.resize returned _) }
-
-  if at.entered(held.ticket.number, stage) is none { return false }
 
   // This sets the modification time and changes no byte. Only the file's owner could set it by
   // `set_times`, and that's the waiter.
   held.file.resize(held.file.size())
-  true
-}
 
-// A terminal may have removed the file by now, if it has withdrawn the ticket or served it.
-fn sync_stamp(held: Held) {
+  // A terminal may have removed the file by now, if it has withdrawn the ticket.
   held.file.sync() catch io.Error { reason: :missing, .. } {}
 }
 
@@ -85,19 +78,15 @@ fn claim_waiting(at: Rail, number: Int) -> Held? {
   }
 
   // An outdated copy isn't touched. It may even be a hard link to the file that counts.
-  claim before stamp(_, _, _) { last Rail.locate(_, number) returned :found(:waiting) }
+  claim before stamp(_) { last Rail.locate(_, number) returned :found(:waiting) }
   claim before Rail.locate(_, _) { hold(_, number, :waiting) returned some(_) }
 
   // Food that seemed to have started when it was ordered would be taken off too soon.
-  claim before Rail.move(_, _, _, _) {
-    last stamp(_, _, :waiting) returned true
-      and after stamp(_, _, _) returned _ { sync_stamp returned _ }
-  }
+  claim before Rail.move(_, _, _, _) { stamp returned _ }
 
   held = try hold(at, number, :waiting)
   if at.locate(number) is not :found(:waiting) { return none }
-  if not stamp(at, held, :waiting) { return none }
-  sync_stamp(held)
+  stamp(held)
   if at.move(number, :waiting, :cooking) { held } else { none }
 }
 
@@ -276,20 +265,10 @@ fn wait_for_cook(edit input: io.Reader, number: Int) -> Bool {
 }
 
 fn finish(at: Rail, take held: Held) {
-  claim before Rail.move(_, number, from, _) {
-    number == (old held).ticket.number
-      and from is :cooking
-      and last stamp(_, _, :cooking) returned true
-  }
+  claim before Rail.finish(_, finished) { finished == (old held).ticket }
+  claim before say(_) { Rail.finish returned _ }
 
-  claim before say(_) {
-    after Rail.move(_, _, _, _) returned _ { Rail.sync returned _ }
-  }
-
-  // Until the rename, the stamp passes for the time of starting, so the sync mustn't come between.
-  was_there = stamp(at, held, :cooking) and at.move(held.ticket.number, :cooking, :done)
-  sync_stamp(held)
-  at.sync()
+  was_there = at.finish(held.ticket)
   title = held.ticket.title()
   say(if was_there { "done {title}" } else { "lost {title}, since its file is gone" })
 }

@@ -265,7 +265,7 @@ pub spec fn is_true_news(event: Event) -> Bool {
   match event.outcome {
     :caught => was_sighted(event.ticket, :withdrawn)
     :too_late => any Rail.withdraw(at, number) returned outcome {
-      is_on(event.ticket, at, number) and outcome is :found(:cooking(_) | :done(_))
+      is_on(event.ticket, at, number) and outcome is :found(:cooking(_) | :done(_, _))
     }
     else => true
   }

@@ -2,9 +2,10 @@
 import json { Json }
 import ./food { Food, Name, Recipe, Seconds }
 
-pub type Progress = waiting | cooking(since: Moment) | done(since: Moment)
+// An older build's cook didn't note when finished food was started.
+pub type Progress = waiting | cooking(since: Moment) | done(since: Moment, started: Moment?)
 
-// The progress isn't saved. The name of the ticket's file is the only record of it, so the two can
+// The progress isn't saved. The ticket's file is the only record of it, so the two can
 // never disagree.
 pub data Ticket {
   number: Int,
@@ -16,7 +17,13 @@ pub data Ticket {
 pub Ticket is Json { skip progress }
 
 // What's written in a ticket's file, which is all that a cook reads.
-pub data Slip { food: Food, station: Name, seconds: Seconds, place: Int? }
+pub data Slip {
+  food: Food,
+  station: Name,
+  seconds: Seconds,
+  place: Int?,
+  started: Moment? = none,  // only once it's done, since until then that's the file's own time
+}
 
 pub Slip is Json { is_saved = true }
 
@@ -41,14 +48,29 @@ pub fn Ticket.time_left(self, now: Moment) -> Duration {
   match @progress {
     :waiting => whole
     :cooking(since) => max(whole - max(now - since, 0s), 0s)  // The clock may have been set back.
-    :done(_) => 0s
+    :done(_, _) => 0s
   }
+}
+
+// Whether it's too old to reuse. It's stale if it was still unfinished `life` after it should have
+// been done, and it expires as long after it was finished.
+pub fn Ticket.is_too_old(self, now: Moment, life: Duration) -> Bool {
+  match @progress {
+    :waiting => false
+    :cooking(started) => @lateness(started, now) >= life
+    :done(since, started) =>
+      now - since >= life or (started is some(start) and @lateness(start, since) >= life)
+  }
+}
+
+fn Ticket.lateness(self, started: Moment, until: Moment) -> Duration {
+  until - started - @recipe.cooking_time()
 }
 
 // Sorts the food that's furthest along first.
 pub fn Ticket.rank(self) -> (Int, Int) {
   match @progress {
-    :done(_) => (0, @number)
+    :done(_, _) => (0, @number)
     :cooking(_) => (1, @number)
     :waiting => (2, @number)
   }

@@ -2,7 +2,7 @@
 import server/scenarios { move_clock, remove_file, run_command, start_command, wait, write_file }
 import ./menu
 import ./samples { menu_json }
-import ./scenes { abandon_kitchen, chase, cook_all, in_kitchen, refusal, start_one }
+import ./scenes { abandon_kitchens, chase, cook_all, in_kitchen, refusal, start_one }
 
 with scenarios
 
@@ -355,7 +355,7 @@ test "a command says that it has passed on the fries of an order that a dead ter
 
 test "every command reports each kind of thing that it finishes for an earlier one, once" {
   in_kitchen(() => {
-    abandon_kitchen(".")
+    abandon_kitchens(["."])
     result = run_command(
       each("show", "order t4 burger", "amend t1 burger", "add t1 burger", "cancel t1", "serve t1")
     )

@@ -3,6 +3,7 @@
 
 Afterward, what the waiters were told has to agree with what the cooks did.
 """
+import ctypes
 import json
 import os
 import random
@@ -33,6 +34,7 @@ FOODS = {
 
 told = []  # all that the waiters saw
 cooked = []  # all that the cooks saw
+claimed = []  # the numbers that cooks won, as the kernel saw it
 spoiled = []  # the numbers that waiters binned
 added = []  # each dish that a waiter added to the party's order, with the revision that it made
 closing = threading.Event()
@@ -60,9 +62,23 @@ def run_briefly(seconds, *words):
     return out + err
 
 
+def watch_renames():
+    """A cook may be killed before it says what it has started, and stale food isn't taken over."""
+    libc, in_moved_to = ctypes.CDLL(None), 0x80
+    watch = libc.inotify_init1(os.O_NONBLOCK)
+    for station in STATIONS:
+        assert libc.inotify_add_watch(watch, f"stations/{station}".encode(), in_moved_to) >= 0
+    return open(watch, "rb", buffering=0)
+
+
+def note_claims():
+    claimed.extend(re.findall(r"(\d+)\.cooking\0", (renames.read() or b"").decode("latin-1")))
+
+
 def cook(station):
     while not closing.is_set():
         cooked.append(run_briefly(random.uniform(0, 0.05), "station", station, "--timer"))
+        note_claims()
         time.sleep(random.uniform(0, 0.2))  # Tickets pile up meanwhile, so that some are caught.
 
 
@@ -115,6 +131,7 @@ def set_spare_life(seconds):
 set_spare_life(0)
 tables = ["t1", "t2", "t3", "t4"]
 chase("order", "party", "fries")
+renames = watch_renames()
 with ThreadPoolExecutor(8) as pool:
     cooks = [pool.submit(cook, station) for station in STATIONS * 2]
     try:
@@ -126,12 +143,14 @@ with ThreadPoolExecutor(8) as pool:
 
 for station in STATIONS:
     cooked.append(chase("station", station, "--timer", "--until-idle"))
+note_claims()
 
 started = dict(tickets("(?:started|took over)", cooked))
 caught = dict(tickets("caught", told))
 too_late = dict(tickets("too late", told))
-assert not caught.keys() & started.keys(), "a ticket was both caught and cooked"
-assert too_late.keys() <= started.keys(), "a ticket was called started, but never cooked"
+assert not caught.keys() & set(claimed), "a ticket was both caught and cooked"
+assert too_late.keys() | started.keys() <= set(claimed), "a ticket was called started, but no cook won it"
+assert len(set(claimed)) == len(claimed), "a ticket was claimed twice"
 for word in ["started", "done"]:
     assert max(Counter(tickets(word, cooked)).values()) == 1, f"a ticket was {word} twice"
 
@@ -150,5 +169,7 @@ kept = served + [number for number, _ in tickets("spare:", [board])]
 assert len(set(kept)) == len(kept), "a portion is in two places"
 assert not set(spoiled) & set(kept), "binned food was served or kept"
 waste = {food: int(count) for count, food in re.findall(r"thrown away: (\d+) x (\S+)", board)}
-assert Counter(started[number] for number in kept) + Counter(waste) == Counter(started.values())
+counted = Counter(started[number] for number in kept) + Counter(waste)
+assert sum(counted.values()) == len(claimed), "started food wasn't counted just once"
+assert not Counter({**too_late, **started}.values()) - counted, "food was counted as another kind"
 print(f"{len(caught)} caught, {len(too_late)} too late, {len(spoiled)} binned, {len(tickets('reused', told))} reused")
