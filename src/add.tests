@@ -167,3 +167,22 @@ test "whatever fails, a waiter who tries again as she's told gets the added dish
       == ["done #2 fries+no-salt", "done #3 fries"]
   })
 }
+
+fn added_already(revision: Int) -> Text {
+  "chase: these dishes were added already to order t1, and --revision {revision} adds them again"
+}
+
+test "typing an add again is refused, and says how to add the dishes once more" {
+  in_kitchen(() => {
+    write_old_kitchen("fries", "", "")
+    expect chase("add t1 fries salad+no-nuts").contains("t1, revision 2: due in 6 min")
+    saved = read_file("book.json")
+    expect refusal("add t1 salad+no-nuts fries") == added_already(2)
+    expect read_file("book.json") == saved
+    expect chase("add t1 fries salad+no-nuts --revision 2").starts_with("""
+      ordered  #4 fries          for t1
+      ordered  #5 salad+no-nuts  for t1
+      t1, revision 3: due in 9 min
+      """)
+  })
+}
