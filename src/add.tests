@@ -186,3 +186,79 @@ test "typing an add again is refused, and says how to add the dishes once more" 
       """)
   })
 }
+
+test "whatever fails, typing the same add again gets its dish cooked once" {
+  in_kitchen(() => {
+    _ = chase("order t1 salad")
+    words = each("add t1 fries", "add t1 fries --revision 1")
+    first = simulate(() => run_command(words))
+    power_loss()
+
+    retry = run_command("add t1 fries")
+    if first.exit_code == 0 or retry.exit_code != 0 {
+      expect retry.exit_code == 1 and retry.stderr.trim().ends_with(added_already(2))
+    }
+
+    expect cook_all("fryer") == "started #2 fries\ndone #2 fries"
+  })
+}
+
+// Those of one kind are just the same dishes.
+table Extra | words: Str                           | kind: Int {
+  fries     | "fries"                              | 1
+  two_fries | "fries fries"                        | 2
+  unsalted  | "fries+no-salt"                      | 3
+  meal      | "burger+cheese+no-salt fries"        | 4
+  reworded  | "fries burger+no-salt+cheese+cheese" | 4
+}
+
+type Step = add(Extra) | insist(Extra) | amend(Extra) | reopen(Extra) | add_elsewhere(Extra)
+type Steps = List<Step> where it.size <= 8
+
+fn revision_of(name: Str) -> Int {
+  words = chase("show {name}").words().map(word => copy word)
+  words[2].trim_suffix(":").to_int() else panic("the revision follows the name")
+}
+
+test "a plain add is refused just if an add has given this very order the same dishes" (
+  steps: Steps,
+) {
+  set_time_limit(120s)
+  in_kitchen(() => {
+    for name in ["t1", "t2"] { _ = chase("order {name} fries") }
+    var added = Set<Int>()
+    for step in steps + Extra.all.map(extra => Step.add(extra)) {
+      revision = revision_of("t1")
+      match step {
+        :add(extra) => if added.add(extra.kind) {
+          _ = chase("add t1 {extra.words}")
+        } else {
+          saved = read_file("book.json")
+          expect refusal("add t1 {extra.words}") == added_already(revision)
+          expect read_file("book.json") == saved
+        }
+        :insist(extra) => {
+          _ = chase("add t1 {extra.words} --revision {revision}")
+          added.add(extra.kind)
+        }
+        :amend(extra) => _ = chase("amend t1 {extra.words}")
+        :reopen(extra) => {
+          _ = chase("cancel t1")
+          _ = chase("order t1 {extra.words}")
+          added = Set()
+        }
+        :add_elsewhere(extra) => _ = chase("add t2 {extra.words} --revision {revision_of("t2")}")
+      }
+    }
+  })
+}
+
+test "a waiter who tries again is told that her dish was added, whatever the menu says now" {
+  in_kitchen(() => {
+    _ = chase("order t1 salad")
+    _ = chase("add t1 burger")
+    (from, to) = each((`"bun", "fries"]`, `"bun"]`), ("burger", "slider"))
+    write_file("menu.json", menu_json.replace(from, to))
+    expect refusal("add t1 burger") == added_already(2)
+  })
+}
