@@ -1,7 +1,7 @@
 # Notes
 
 ## Open questions about the spec
-- Should `add` need `--revision`? Rule 2 covers a waiter who tries again, but the same `add` typed twice has to add twice, for a second guest, and the two look alike. So for `add`, trying again means giving `--revision`, and a failed one says which. A waiter whose `add` was killed has to look at the order first. If she just types it again, she may get the dishes twice.
+None.
 
 ## Rules that must always hold
 1. A ticket is either caught before cooking or acknowledged as started, and never both.
@@ -23,7 +23,7 @@
 - An order's dishes are served together, and its name is free again once it's served or canceled.
 - `order` with the name of an open order changes nothing if the dishes are the same, and is refused if they aren't. An amendment to the dishes that an order has already makes no new revision.
 - A typed dish that the order already has, with the same name and the same set of modifications, keeps the components that it was ordered with. The first copy that's typed is paired with the order's first, and so on. A further copy, or one with other modifications, goes by today's menu, and if that refuses it the order is unchanged.
-- `add` is the amendment that lists the order's dishes as they are in its turn, and then the added ones, which all go by today's menu. So the order's own portions of one food may change dishes, as in any amendment. It checks the dishes first, then the name, and then the revision.
+- `add` is the amendment that lists the order's dishes as they are in its turn, and then the added ones, which all go by today's menu. So the order's own portions of one food may change dishes, as in any amendment. It checks for a repeat first, even of a dish that has since left the menu, and then the dishes, the name and the revision.
 - A new order's revision is one above the highest that any closed order had, so `--revision` can't mistake it for an earlier order of that name.
 - An amended order keeps the matching tickets that are furthest along, and the dishes that are listed first get the best of them. Of waiting tickets, the best is the earliest in line. The ones that it gives up are listed furthest along first, and then by number.
 - Each component has a place in its station's line, and a new order's join the back, as listed. It keeps that place whatever fills it: its first ticket, a spare, or a ticket that replaces a lost or binned one.
@@ -45,7 +45,7 @@
 - While a ticket in the book is missing from its own station's folder, but has a file in another's, each terminal command that uses the book exits with 1, and deletes and orders nothing. It names the ticket and both stations. If its own folder has it too, the other file is deleted.
 - A ticket whose file was removed is reported as lost, and ordered again if it's still wanted. It counts as waste only if it was a spare, since nothing else says that it was started.
 - A ticket's file whose number isn't in the book, as when its order was removed from book.json, is deleted even if it's cooking.
-- A command that's run again needn't repeat its answer. `amend` doesn't give the delay or the waste again, `serve` says that there's no such order, `bin` refuses the numbers, and `add --revision` says that the order has changed.
+- A command that's run again needn't repeat its answer. `amend` doesn't give the delay or the waste again, `serve` says that there's no such order, `bin` refuses the numbers, `add` says that the dishes were added already, and `add --revision` says that the order has changed.
 - The next terminal command finishes a dead terminal's work, so until then an accepted order may not reach the cooks. A terminal that's stopped during its turn, as by Ctrl-Z, holds up the others with no message.
 - What a command finishes for an earlier one, or bins, goes to standard error after "meanwhile:".
 - Editing the menu doesn't change the tickets of open orders. So a cook can still start at a station that has left the menu, as long as it has an unfinished ticket. While the menu can't be read, no command starts.

@@ -1,7 +1,7 @@
 // Adding dishes to an open order.
 import server/scenarios { check_all_or_nothing, power_loss, read_file, run_command, write_file }
 import ./samples { menu_json }
-import ./scenes { chase, cook_all, in_kitchen, refusal, write_old_kitchen }
+import ./scenes { chase, cook_all, in_kitchen, refusal, revision_of, write_old_kitchen }
 
 with scenarios
 
@@ -77,7 +77,8 @@ test "a ready order waits for a second guest's fries, and a third's" {
       wasted: nothing
       """
     expect refusal("serve t1") == "chase: order t1 isn't ready"
-    expect chase("add t1 fries").starts_with("ordered  #4 fries  for t1\nt1, revision 3")
+    expect chase("add t1 fries --revision 2")
+      .starts_with("ordered  #4 fries  for t1\nt1, revision 3")
     _ = cook_all("fryer")
     expect chase("serve t1").count("done at fryer") == 3
   })
@@ -142,18 +143,16 @@ test "whatever fails, dishes are added all or none" {
   })
 }
 
-test "whatever fails, a waiter who tries again as she's told gets the added dish cooked once" {
+test "whatever fails, a waiter who tries again with a revision gets the added dish cooked once" {
   in_kitchen(() => {
     _ = chase("order t1 salad")
     _ = chase("add t1 fries+no-salt")
     first = simulate(() => run_command("add t1 fries"))
     power_loss()
 
-    // Only a failure that added nothing lets her repeat the very same words.
+    // Any other failure has added nothing, so the very same words are accepted.
     is_unsure = first.stderr.contains("may have been accepted")
-    if is_unsure {
-      expect first.stderr.contains("only run it again with --revision 2: ")
-    }
+    if is_unsure { expect first.stderr.contains("so run the command again: ") }
 
     is_done = first.exit_code == 0 or first.stderr.contains("was carried out")
     if first.exit_code == 1 and not is_unsure and not is_done {
@@ -215,11 +214,6 @@ table Extra | words: Str                           | kind: Int {
 type Step = add(Extra) | insist(Extra) | amend(Extra) | reopen(Extra) | add_elsewhere(Extra)
 type Steps = List<Step> where it.size <= 8
 
-fn revision_of(name: Str) -> Int {
-  words = chase("show {name}").words().map(word => copy word)
-  words[2].trim_suffix(":").to_int() else panic("the revision follows the name")
-}
-
 test "a plain add is refused just if an add has given this very order the same dishes" (
   steps: Steps,
 ) {
@@ -260,5 +254,19 @@ test "a waiter who tries again is told that her dish was added, whatever the men
     (from, to) = each((`"bun", "fries"]`, `"bun"]`), ("burger", "slider"))
     write_file("menu.json", menu_json.replace(from, to))
     expect refusal("add t1 burger") == added_already(2)
+  })
+}
+
+test "what the last build added doesn't count" {
+  in_kitchen(() => {
+    _ = chase("order t1 salad")
+    _ = chase("add t1 fries")
+    saved = read_file("book.json") else panic("an order saves the book")
+    expect saved.starts_with(`{"stet_version":4`)
+    write_file(
+      "book.json",
+      saved.replace(`"stet_version":4`, `"stet_version":3`).replace(`,"additions":[["fries"]]`, ""),
+    )
+    expect chase("add t1 fries").starts_with("ordered  #3 fries  for t1\nt1, revision 3")
   })
 }

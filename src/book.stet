@@ -27,9 +27,36 @@ pub type Book {
 pub Book is Json {
   is_saved = true
   skip news
+  version = 4
+
+  // Only the version is new here, so that an older terminal can't drop the orders' additions.
+  fn upgrade(take third: BookV3) -> Book {
+    Book {
+      next_ticket: third.next_ticket,
+      next_place: third.next_place,
+      orders: third.orders,
+      dropped: third.dropped,
+      spares: third.spares,
+      waste: third.waste,
+      closed_revision: third.closed_revision,
+    }
+  }
+}
+
+data BookV3 {
+  next_ticket: Int,
+  next_place: Int,
+  orders: List<Order>,
+  dropped: List<Leftover>,
+  spares: List<Leftover>,
+  waste: Map<Text, Int>,
+  closed_revision: Int,
+}
+
+pub BookV3 is Json {
   version = 3
 
-  fn upgrade(take second: BookV2) -> Book {
+  fn upgrade(take second: BookV2) -> BookV3 {
     for edit order in second.orders {
       for edit dish in order.dishes {
         for edit part in dish.parts {
@@ -38,7 +65,7 @@ pub Book is Json {
       }
     }
 
-    Book {
+    BookV3 {
       next_ticket: second.next_ticket,
       next_place: second.next_ticket,
       orders: second.orders,
@@ -97,6 +124,7 @@ pub type Refusal =
   | not_ready(Name)
   | not_finished(number: Int)
   | stale(Name, revision: Int)
+  | added_already(Name, revision: Int)
 
 pub Refusal is Shown {
   fn text(self) -> LogLine {
@@ -106,6 +134,8 @@ pub Refusal is Shown {
       :not_ready(name) => "order {name} isn't ready"
       :not_finished(number) => "#{number} isn't finished food, so nothing was binned"
       :stale(name, revision) => "order {name} is at revision {revision}, so look at it again"
+      :added_already(name, revision) =>
+        "these dishes were added already to order {name}, and --revision {revision} adds them again"
     }
   }
 }
@@ -266,6 +296,7 @@ pub fn Book.amend(edit self, name: Name, requests: [Request], seen: Int?) -> Boo
     (old @orders)[i].name == name or @orders[i] == (old @orders)[i]
   }
 
+  claim every i, order in old @orders { @orders[i].additions == order.additions }
   claim has_same_tickets(self, old self) and keeps_no_other(self, old self)
 
   at = @position(name)
@@ -279,11 +310,29 @@ pub fn Book.amend(edit self, name: Name, requests: [Request], seen: Int?) -> Boo
   true
 }
 
+// A waiter who doesn't give a revision may only be trying again, so she can't add the same dishes
+// twice.
+pub fn Book.refuse_repeat(self, name: Name, titles: [Text], seen: Int?) {
+  claim fails
+    == (seen is none
+      and @orders.first_where(order => order.name == name) is some(order)
+      and order.additions.has(titles.sorted()))
+
+  found = @orders.first_where(order => order.name == name) else return
+  if seen is none and found.additions.has(titles.sorted()) {
+    fail Refusal.added_already(name, found.revision)
+  }
+}
+
 // Accepts more dishes for an order, as an amendment that lists the ones that it has first.
 pub fn Book.add(edit self, name: Name, requests: [Request], seen: Int?) {
   claim if fails { identical(self, old self) }
   claim if (old @orders).first_where(order => order.name == name) is some(order) {
-    if seen is none or seen == order.revision { succeeds } else { fails or requests.is_empty() }
+    if (seen is none and not was_added(order, requests)) or seen == order.revision {
+      succeeds
+    } else {
+      fails or requests.is_empty()
+    }
   } else {
     fails
   }
@@ -296,11 +345,18 @@ pub fn Book.add(edit self, name: Name, requests: [Request], seen: Int?) {
   claim has_same_tickets(self, old self) and keeps_no_other(self, old self)
   claim if succeeds and not requests.is_empty() {
     any i, order in old @orders {
-      order.name == name and is_extended(@orders[i], order, requests)
+      order.name == name
+        and is_extended(@orders[i], order, requests)
+        and was_added(@orders[i], requests)
+        and every titles in order.additions { @orders[i].additions.has(titles) }
     }
   }
 
+  titles = requests.map(request => copy request.title)
+  @refuse_repeat(name, titles, seen)
+  at = @position(name)
   _ = @amend(name, @dishes(name).map(dish => dish.request()) + requests, seen)
+  @orders[at].additions.push_unique(titles.sorted())
 }
 
 pub fn Book.cancel(edit self, name: Name) {

@@ -168,7 +168,7 @@ fn Service.take_step(edit self, step: Step) {
       @settle(is_outrun)
     }
     :add(guest, choice, is_outrun) => if @accepted.get(guest.name) is some(meal) {
-      @book.add(guest.name, requests(choice.dishes), none)
+      @book.add(guest.name, requests(choice.dishes), copy @book.order(guest.name).revision)
       @accepted[guest.name] = meal.plus(choice)
       @settle(is_outrun)
     }

@@ -24,6 +24,10 @@ spec fn is_same_part(part: Part, earlier: Part) -> Bool {
   part.recipe == earlier.recipe and (earlier.place is none or part.place == earlier.place)
 }
 
+spec fn was_added(order: Order, requests: [Request]) -> Bool {
+  order.additions.has(requests.map(request => request.title).sorted())
+}
+
 spec fn has_every_ticket(order: Order) -> Bool {
   every dish in order.dishes {
     every part in dish.parts { part.ticket is not none }

@@ -2,7 +2,7 @@
 import sim
 import server/scenarios { read_file, remove_file, run_command, start_command, wait, write_file }
 import ./samples { menu_json }
-import ./scenes { chase, cook_all, in_kitchen, start_one, write_old_kitchen }
+import ./scenes { chase, cook_all, in_kitchen, revision_of, start_one, write_old_kitchen }
 
 with scenarios
 
@@ -203,7 +203,7 @@ fn take_step(step: Step) {
   match step {
     :ask(guests, meal) => expect run_command("amend {guests.name} {meal.dishes}").exit_code == 0
     :add(guests, meal) => {
-      result = run_command("add {guests.name} {meal.dishes}")
+      result = run_command("add {guests.name} {meal.dishes} --revision {revision_of(guests.name)}")
       expect result.exit_code == 0 and not result.stdout.contains("delay for")
     }
     :cook_fries => _ = cook_all("fryer")
@@ -215,8 +215,13 @@ fn take_step(step: Step) {
   }
 }
 
+fn without_first_additions(saved: Str) -> Text {
+  (before, some(rest)) = saved.cut_text(`"additions":`) else panic("each order has them")
+  before + (rest.cut('}').1 else panic("they end the order"))
+}
+
 // Takes the steps in a new kitchen, and then gives t1 this meal too, by `add` or by `amend`.
-// Returns the answer, and the book that was saved.
+// Returns the answer, and the book that was saved, apart from its note of what t1 has had added.
 fn after_extra_meal(steps: Steps, meal: Meal, verb: Str) -> (Text, Text?) {
   var outcome: (Text, Text?) = ("", none)
   in_kitchen(() => {
@@ -227,7 +232,8 @@ fn after_extra_meal(steps: Steps, meal: Meal, verb: Str) -> (Text, Text?) {
     status = run_command("show t1").stdout
     rows = status.lines().filter(row => row.starts_with("  ") and not row.contains("#"))
     had = if verb == "add" { "" } else { rows.map(row => row.trim().cut(' ').0).join(" ") }
-    outcome = (chase("{verb} t1 {had} {meal.dishes}"), read_file("book.json"))
+    answer = chase("{verb} t1 {had} {meal.dishes} --revision {revision_of("t1")}")
+    outcome = (answer, read_file("book.json").map(saved => without_first_additions(saved)))
   })
 
   outcome

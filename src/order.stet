@@ -16,7 +16,13 @@ pub type Part {
 
 pub data Dish { title: Text, parts: List<Part> }
 
-pub data Order { name: Name, revision: Int, dishes: List<Dish> }
+pub data Order {
+  name: Name,
+  revision: Int,
+  dishes: List<Dish>,
+  // the sorted titles from each `add`, which outlast their dishes
+  additions: List<List<Text>> = [],
+}
 
 pub Part is Json
 pub Order is Json

@@ -23,6 +23,11 @@ pub fn refusal(arguments: Str) -> Text {
   result.stderr.trim()
 }
 
+pub fn revision_of(name: Str) -> Int {
+  words = run_command("show {name}").stdout.words().map(word => copy word)
+  words[2].trim_suffix(":").to_int() else panic("the revision follows the name")
+}
+
 // Has one cook finish all that a station has, and returns what it printed.
 pub fn cook_all(station: Str) -> Text { chase("station {station} --timer --until-idle") }
 

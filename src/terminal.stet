@@ -61,9 +61,8 @@ pub fn Turn.begin(kitchen: Path, offered: Menu) -> Turn {
   turn
 }
 
-// Accepts the changes that were made to the book, and then has the kitchen follow them. A command
-// that isn't safe to repeat as it is passes `retry_at`, the revision that makes it so.
-pub fn Turn.accept(edit self, retry_at: Int? = none) {
+// Accepts the changes that were made to the book, and then has the kitchen follow them.
+pub fn Turn.accept(edit self) {
   proved require @book.is_sound()
   claim if succeeds { follows_rails(@book, old @book) }
 
@@ -76,12 +75,6 @@ pub fn Turn.accept(edit self, retry_at: Int? = none) {
     @save()
     @settle()
   } catch e {
-    if retry_at is some(revision) {
-      fail error.other(
-        "the change may have been accepted, so only run it again with --revision {revision}: {e}"
-      )
-    }
-
     fail error.other("the change may have been accepted, so run the command again: {e}")
   }
 }

@@ -150,7 +150,7 @@ pub fn order(kitchen: Path, offered: Menu, name: Name, dishes: [Text]) -> Text {
 // The answer begins with all that the change led to.
 spec fn tells_the_news(answer: Str) -> Bool {
   Turn.accept called
-    and (after Turn.accept(_, _) returned _ { Book.take_news.calls.size == 1 })
+    and (after Turn.accept(_) returned _ { Book.take_news.calls.size == 1 })
     and last Book.take_news returned news
     and any report.events(told) returned text { told == news and answer.starts_with(text) }
 }
@@ -192,11 +192,14 @@ pub fn add(kitchen: Path, offered: Menu, name: Name, dishes: [Text], seen: Int?)
   claim if succeeds { tells_the_news(result) }
 
   var turn = begin(kitchen, offered)
+
+  // A waiter who's trying again needs to hear that it worked, even if a dish has since left the
+  // menu.
+  turn.book.refuse_repeat(name, dishes.map(typed => food.dish_title(typed)), seen)
   requests = requests_for(dishes, [], offered)  // None of them is a dish that's kept.
   due_before = due_times(turn, offered)
-  revision = turn.book.order(name).revision
   turn.book.add(name, requests, seen)
-  turn.accept(retry_at: revision)
+  turn.accept()
 
   news = turn.book.take_news()
   report.events(news) + effects(turn, offered, Set.of([name]), due_before) + report.waste(news)

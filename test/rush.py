@@ -102,8 +102,17 @@ def wait_on(table):
 
 def add_to_party(dish):
     """All the waiters share this order, and none knows what the others have added."""
-    revision = re.search(r"party, revision (\d+)", chase("add", "party", dish))[1]
-    added.append((int(revision), dish))
+    insist = []
+    while True:
+        process = start("add", "party", dish, *insist)
+        out, err = process.communicate(timeout=120)
+        told.append(out + err)
+        if process.returncode == 0:
+            break
+        refusal = re.search(r"is at revision (\d+)" if insist else r"added already.*--revision (\d+)", err)
+        assert process.returncode == 1 and refusal, err
+        insist = ["--revision", refusal[1]]
+    added.append((int(re.search(r"party, revision (\d+)", out)[1]), dish))
 
 
 def spoil(number):
