@@ -144,6 +144,26 @@ test "renaming a station's folder stops the terminals until it's renamed back" {
   })
 }
 
+test "a station's folder that's moved inside another stops the terminals too" {
+  in_kitchen(() => {
+    _ = chase("order t1 fries")
+    _ = cook_all("fryer")
+    folder = each("deep/fryer", "fryer/deep")
+    if folder == "deep/fryer" {
+      write_file("menu.json", menu_json.replace("fryer", "deep"))
+      _ = chase("show")
+      rename("stations/fryer", "stations/deep/fryer")
+    } else {
+      rename("stations/fryer", "stations/deep")
+      _ = cook_all("fryer")
+      rename("stations/deep", "stations/fryer/deep")
+    }
+
+    expect refusal("show")
+      == "chase: ticket #1 belongs at fryer, but its file is at {folder}, so move it back"
+  })
+}
+
 fn all_files() -> Map<Text, List<u8>> { main_host().edit_disk(disk => copy disk.files) }
 
 fn rails() -> List<Rail> { main_host().run_function(() => all(".")) }
