@@ -170,7 +170,8 @@ fn rails() -> List<Rail> { main_host().run_function(() => all(".")) }
 
 fn entries(at: Rail) -> List<Entry> { main_host().run_function(() => at.list()) }
 
-test "whichever ticket is moved to another station, no command changes a file until it's back" {
+test "wherever in stations/ a ticket is moved, no command changes a file until it's back" {
+  set_time_limit(120s)
   in_kitchen(() => {
     abandon_kitchens([".", "twin"])
     number = each(1..=8)
@@ -178,20 +179,29 @@ test "whichever ticket is moved to another station, no command changes a file un
       else panic("it has a file")
     stage =
       entries(home).first_where(entry => entry.number == number)?.stage else panic("it has a file")
-    other = Rail.of(".", each("annex", "grill", "wok"))
-    main_host().run_function(() => io.make_folders(other.folder))
-    rename(home.file(number, stage), other.file(number, stage))
+    other = each("annex", "grill", "wok", "grill/fryer", "fryer/larder", ".old/a/b/c", "stations/")
+    stations: Path = "stations"
+    folder = if other == "stations/" {
+      stations
+    } else {
+      stations.inside(other) else panic("it's a path")
+    }
+
+    moved: Path = "{folder}/{number}.{stage.name}"
+    main_host().run_function(() => io.make_folders(folder))
+    rename(home.file(number, stage), moved)
 
     before = all_files()
     for command in [
-      "show", "show t1", "order t4 fries", "amend t1 salad", "cancel t1", "serve t1",
+      "show", "show t1", "order t4 fries", "amend t1 salad", "add t1 salad", "bin 1", "cancel t1",
+      "serve t1",
     ] {
       expect refusal(command)
-        == "chase: ticket #{number} belongs at {home.station}, but its file is at {other.station}, so move it back"
+        == "chase: ticket #{number} belongs at {home.station}, but its file is at {other}, so move it back"
       expect all_files() == before
     }
 
-    rename(other.file(number, stage), home.file(number, stage))
+    rename(moved, home.file(number, stage))
     expect run_command("show") == run_command("-k twin show")
   })
 }
@@ -202,22 +212,36 @@ test "wherever the renaming of a folder cuts into a command, no food is lost or 
     _ = chase("order t1 fries")
     start_one("fryer")
     _ = chase("order t2 fries")
+    is_nested = each(false, true)
+    moved: Path = if is_nested { "stations/grill/fryer" } else { "stations/deep" }
     operation = each(1..=200)
     (_, renamed) = sim.pause_at_file_operation(
       operation,
       1m,
       () => run_command("cancel t1"),
-      _ => rename("stations/fryer", "stations/deep"),
+      _ => rename("stations/fryer", moved),
     )
 
     if operation == 200 { expect renamed is none }  // So no operation was left out.
     if renamed is not none {
       main_host().run_function(() => io.remove("stations/fryer"))
-      rename("stations/deep", "stations/fryer")
+      rename(moved, "stations/fryer")
     }
 
     _ = run_command("cancel t1")
     expect cook_all("fryer") == "took over #1 fries\ndone #1 fries"
     expect chase("serve t2").contains("#1 fries  done")
+  })
+}
+
+test "a deeper file is left alone, and stops nothing, unless its own ticket is missing" {
+  in_kitchen(() => {
+    _ = chase("order t1 fries salad")
+    copies = ["fryer/old/1.done", "fryer/old/9.done", "fryer/old/2.done/notes", "1.done"]
+    for name in copies { write_file("stations/{name}", "x") }
+    main_host().run_function(() => io.remove("stations/larder/2.waiting"))
+    result = run_command("show")
+    expect result.stdout.contains("#1 fries  waiting") and result.stderr.contains("ordered  #3")
+    for name in copies { expect read_file("stations/{name}") == "x" }
   })
 }
