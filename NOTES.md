@@ -42,7 +42,7 @@ None.
 - Unfinished food that's binned no longer counts in the due times. A cook who still has it is told on finishing that it's lost.
 - Times are rounded up to whole minutes. They assume the menu's number of cooks, and that a late cook is about to finish.
 - A ticket's files rank as draft, waiting, withdrawn, cooking and done, and the last that it has counts. The others stay until the ticket leaves the book.
-- While a ticket in the book is missing from its own station's folder, but has a file in another's, each terminal command that uses the book exits with 1, and deletes and orders nothing. It names the ticket and both stations. If its own folder has it too, the other file is deleted.
+- While a ticket in the book is missing from its own station's folder, but has a file anywhere else under stations/, each terminal command that uses the book exits with 1, and deletes and orders nothing. It names the ticket, its station and the folder, such as deep/fryer, or stations/ for the top. The search follows no link, and fails if it can't read a folder. If the ticket's own folder has it too, a file directly in another station's is deleted, and any other is left alone.
 - A ticket whose file was removed is reported as lost, and ordered again if it's still wanted. It counts as waste only if it was a spare, since nothing else says that it was started.
 - A ticket's file whose number isn't in the book, as when its order was removed from book.json, is deleted even if it's cooking.
 - A command that's run again needn't repeat its answer. `amend` doesn't give the delay or the waste again, `serve` says that there's no such order, `bin` refuses the numbers, `add` says that the dishes were added already, and `add --revision` says that the order has changed.

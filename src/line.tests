@@ -40,7 +40,7 @@ test "wherever a cook comes free while tickets are shown, the earliest of them i
 
     // They're ordered again as #5, #6 and #7, in the first, third and second places.
     for number in 2..=4 { remove_file("stations/fryer/{number}.waiting") }
-    operation = each(1..=260)
+    operation = each(1..=360)
     (_, cook) = sim.pause_at_file_operation(
       operation,
       1m,
@@ -48,7 +48,7 @@ test "wherever a cook comes free while tickets are shown, the earliest of them i
       _ => run_command("station fryer --until-idle", input: "\n5\n\n").stdout,
     )
 
-    if operation == 260 { expect cook is none }  // So no operation was left out.
+    if operation == 360 { expect cook is none }  // So no operation was left out.
     started = (cook else "").lines().filter(row => row.starts_with("started"))
     expect [5, 7][..started.size] == started.map(row => number_in(row))
   })

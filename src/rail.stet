@@ -69,17 +69,50 @@ pub fn has_work(kitchen: Path, station: Name) -> Bool {
   furthest(found.list()).any(entry => entry.stage is :draft | :waiting | :cooking)
 }
 
-// Fails if a ticket's file has been moved to another station. It would otherwise pass for lost at
-// its own, and for litter at the other.
-pub fn check_place(kitchen: Path, held: Ticket) {
+// Fails if any of these tickets has been moved elsewhere under stations/. It would otherwise pass
+// for lost at its own station, and for litter at another.
+pub fn check_places(kitchen: Path, tickets: [Ticket]) {
+  claim if succeeds {
+    every held in tickets { is_checked(held) }
+  }
+
+  if tickets.is_empty() { return }
+  off_rails = find_off_rails(kitchen)
+  for held in tickets { check_place(kitchen, held, off_rails) }
+}
+
+pub spec fn is_checked(held: Ticket) -> Bool {
+  any check_place(_, checked, _) returned _ { checked == held }
+}
+
+fn check_place(kitchen: Path, held: Ticket, off_rails: Map<Int, Text>) {
   home = Rail.of(kitchen, held.recipe.station)
-  other =
-    all(kitchen).first_where(at => at.station != home.station and at.has(held.number)) else return
+  rails = all(kitchen)
+  other = rails.first_where(at => at.station != home.station and at.has(held.number))
+  folder = other?.station else off_rails.get(held.number) else return
   home.refuse_link()
   if home.has(held.number) { return }
   fail error.other(
-    "ticket #{held.number} belongs at {home.station}, but its file is at {other.station}, so move it back"
+    "ticket #{held.number} belongs at {home.station}, but its file is at {folder}, so move it back"
   )
+}
+
+// Gives the folder of each ticket's file that's under stations/, but not directly in a station's
+// folder. No cook renames those, so one listing finds them all.
+fn find_off_rails(kitchen: Path) -> Map<Int, Text> {
+  files = io.walk("{kitchen}/stations", _ => true) catch io.Error { reason: :missing, .. } { [] }
+  var folders = Map<Int, Text>()
+  for file in files {
+    if file.stat.kind is :folder or file.name.count("/") == 1 { continue }
+    (folder, name) = match file.name.cut_last('/') {
+      (above, some(last)) => (above, last)
+      (only, none) => ("stations/", only)
+    }
+
+    if parse_name(name) is some(entry) { folders[entry.number] = folder }
+  }
+
+  folders
 }
 
 // Like `locate`, it can't miss a ticket that's being renamed.

@@ -8,7 +8,7 @@ import io
 import json
 import ./book { Book, Event }
 import ./menu { Menu }
-import ./rail { Entry, Rail }
+import ./rail { Entry, Rail, is_checked }
 import ./ticket { Sighting, Ticket }
 
 pub unique type Turn {
@@ -132,7 +132,7 @@ fn Turn.settle(edit self) {
   prove every event in @book.unread() { (old @book).unread().has(event) or is_true_news(event) }
 
   // A ticket that seems lost may have been moved since the turn began.
-  for held in @book.lost_tickets() { rail.check_place(@kitchen, held) }
+  rail.check_places(@kitchen, @book.lost_tickets())
   rail.write_drafts(@kitchen, new_tickets)
 
   // No power cut may undo a rename that the book or the waiter relies on, even if a station made
@@ -178,7 +178,7 @@ fn Turn.tidy_rails(self) {
 
   tickets = @book.tickets()
   listings = rail.all(@kitchen).map(at => (at, at.list()))
-  check_places(@kitchen, tickets, listings)
+  rail.check_places(@kitchen, out_of_place(tickets, listings))
 
   booked =
     Map.of(tickets, held => ((copy held.recipe.station[..], held.number), held.place_in_line()))
@@ -207,32 +207,28 @@ fn Turn.tidy_rails(self) {
   }
 }
 
-// Checks each ticket whose number is listed at a station other than its own.
-fn check_places(kitchen: Path, tickets: [Ticket], listings: [(Rail, List<Entry>)]) {
-  claim if succeeds {
-    every listing in listings {
-      every entry in listing.1 {
-        every held in tickets {
-          if held.number == entry.number and held.recipe.station != listing.0.station {
-            is_checked(held)
-          }
+// The tickets that aren't listed at their own station, or are listed at another.
+fn out_of_place(tickets: [Ticket], listings: [(Rail, List<Entry>)]) -> List<Ticket> {
+  claim every listing in listings {
+    every entry in listing.1 {
+      every held in tickets {
+        if held.number == entry.number and held.recipe.station != listing.0.station {
+          result.has(held)
         }
       }
     }
   }
 
+  var suspects =
+    tickets.filter(held => listings.all(((at, _)) => at.station != held.recipe.station))
   for (at, entries) in listings {
     numbers = Set.of(entries.map(entry => entry.number))
     for held in tickets {
-      if held.recipe.station != at.station and numbers.has(held.number) {
-        rail.check_place(kitchen, held)
-      }
+      if numbers.has(held.number) != (held.recipe.station == at.station) { suspects.push(held) }
     }
   }
-}
 
-spec fn is_checked(held: Ticket) -> Bool {
-  any rail.check_place(_, checked) returned _ { checked == held }
+  suspects
 }
 
 // Withdrawing this ticket from its own station's rail ended that way.
