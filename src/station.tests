@@ -124,6 +124,22 @@ test "a station that has left the menu opens until its tickets are finished" {
   })
 }
 
+const prompt = "press Enter for the next ticket\n"
+
+test "a cook who has left an empty station doesn't claim the next ticket" {
+  in_kitchen(() => {
+    cook = start_command("station fryer")
+    cook.type_text("\n")
+    wait(1s)
+    cook.close_input()
+    wait(2s)
+    _ = chase("order t1 fries")
+    wait(1s)
+    expect chase("cancel t1").starts_with("caught  #1 fries")
+    expect (cook.wait_for_exit(1s), cook.stdout()) == (0, prompt)
+  })
+}
+
 type Fryer = fryer | wok | pan
 type Table = t1 | t2
 
