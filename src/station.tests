@@ -140,6 +140,49 @@ test "a cook who has left an empty station doesn't claim the next ticket" {
   })
 }
 
+test "whatever was typed, an idle station leaves when its input ends, and claims nothing" {
+  set_time_limit(120s)
+  in_kitchen(() => {
+    cook = start_command("station fryer")
+    cook.type_text("\n" + each("", "1\n\n"))
+    wait(each(100ms, 1100ms, 9900ms))
+    cook.type_text(each("", "\n", "1", "1\n".repeat(50_000)))
+    cook.close_input()
+
+    is_ordered_at_once = each(false, true)
+    if is_ordered_at_once { _ = chase("order t1 fries") }
+    expect (cook.wait_for_exit(1500ms), cook.stdout(), cook.stderr()) == (0, prompt, "")
+    expect chase("order t1 fries").contains("#1 fries  waiting")
+  })
+}
+
+test "what an idle cook types ahead still counts, as long as the input stays open" {
+  in_kitchen(() => {
+    cook = start_command("station fryer")
+    for typed in ["\n", "1", "\n\n"] {
+      cook.type_text(typed)
+      wait(3s)
+    }
+
+    _ = chase("order t1 fries")
+    wait(1s)
+    cook.close_input()
+    expect cook.wait_for_exit(2s) == 0
+    expect cook.stdout()
+      == "{prompt}started #1 fries\ntype 1 when it's done\ndone #1 fries\n{prompt}"
+  })
+}
+
+test "a timer carries on when its input ends" {
+  in_kitchen(() => {
+    cook = start_command("station fryer --timer")
+    cook.close_input()
+    wait(5s)
+    _ = chase("order t1 fries")
+    expect becomes_true(500ms, () => cook.stdout() == "started #1 fries\n")
+  })
+}
+
 type Fryer = fryer | wok | pan
 type Table = t1 | t2
 
