@@ -31,6 +31,7 @@ None.
 - A component's station is the one that its dish was ordered with, even if its food comes from another since the menu was edited.
 - In a kitchen from before there were places, each component is placed by its ticket's number, ahead of any that join later. One that a dead terminal left without a ticket joins the back.
 - A cook takes abandoned tickets first, and then the waiting one with the earliest place. One who comes free in the middle of an amendment may take the next. A damaged ticket's file is placed by its number, and stops the cook who gets to it.
+- What a cook types at an idle station counts once a ticket comes, unless the input has ended by then. The station reads at most 16 MiB ahead to find that end, so that endless input can't fill its memory.
 - `amend`, `add` and `bin` give the delay of each other open order whose due time they changed, in whole minutes as shown, oldest first.
 - `bin` throws away finished food, an order's or a spare. The order gets the same component again, as it was ordered, and keeps its revision and its other food. A number that's typed twice counts once. If any isn't such food, it names the first that was typed, and bins none.
 - Binning a spare takes no food from the order that gave it up, so that order isn't shown. A number that doesn't fit in 64 bits is a wrong command line.

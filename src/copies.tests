@@ -30,8 +30,7 @@ test "a restored ticket that was finished isn't cooked again, or called caught" 
     backup = order_fries()
     _ = cook_all("fryer")
     write_file("stations/fryer/1.waiting", backup)
-    expect run_command("station fryer", input: "\n\n").stdout
-      == "press Enter for the next ticket\n"
+    expect run_command("station fryer", input: "\n\n").stdout == "press Enter for the next ticket\n"
     expect chase("cancel t1") == """
       too late  #1 fries  of t1, since fryer had started it
       t1: canceled

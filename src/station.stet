@@ -19,8 +19,11 @@ pub data Options {
 
 pub Options is cli.Cli
 
-// inotify reports a new ticket at once, but not that a cook has died.
-const takeover_check = 2s
+// inotify reports a new ticket at once, but not that a cook has died or left.
+const idle_check = 1s
+
+// Input that never ends, as from `yes`, mustn't fill the memory of a station that's idle.
+const max_read_ahead = 16 << 20
 
 unique type Held { ticket: Ticket, file: io.File }
 
@@ -217,13 +220,34 @@ fn wait_for_ticket(
   at: Rail,
   edit watch: file_watch.TreeWatch,
   edit line: List<Waiting>,
-  until_idle: Bool,
+  edit input: io.Reader,
+  options: Options,
 ) -> Held? {
+  // Once it has had to wait, it only tries for a ticket if its cook is still there.
+  claim before take_next(_, _) {
+    options.timer or after wait_for_rename(_) returned _ { has_left returned false }
+  }
+
+  claim if options.timer { has_left never called }
+
   loop {
     if take_next(at, edit line) is some(held) { return held }
-    if until_idle { return none }
-    tasks.limit_waits(takeover_check, () => wait_for_rename(edit watch))
+    if options.until_idle { return none }
+    tasks.limit_waits(idle_check, () => wait_for_rename(edit watch))
+    if not options.timer and has_left(edit input) { return none }
   }
+}
+
+// Whether the cook's input has ended. Whatever was typed before that stays to be read.
+fn has_left(edit input: io.Reader) -> Bool {
+  buffered = tasks.limit_waits(10ms, () => input.fill(max_read_ahead)) catch io.Error {
+    reason: :busy | :canceled,
+    ..,
+  } {
+    return false
+  }
+
+  buffered < max_read_ahead
 }
 
 // Trying a ticket's lock opens and closes its file, so an idle cook who woke for any change would
@@ -300,7 +324,7 @@ pub fn work(at: Rail, options: Options) {
       if input.read_line() is none { return }
     }
 
-    held = wait_for_ticket(at, edit watch, edit line, options.until_idle) else return
+    held = wait_for_ticket(at, edit watch, edit line, edit input, options) else return
     announce(at, held.ticket)
     if options.timer {
       wait_for_timer(held.ticket)

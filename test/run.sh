@@ -22,6 +22,10 @@ printf '\n' | prints 'started #1 fries' chase station fryer
 printf '\n1\n' | prints 'took over #1 fries' chase station fryer
 prints 't1, revision 1: ready' chase show t1
 
+# An empty station exits when its input ends, whatever was typed.
+(printf '\n'; sleep 0.2; printf '1\n\n') | timeout 30 "$PROGRAM" --kitchen kitchen station fryer > out
+[ "$(cat out)" = 'press Enter for the next ticket' ]
+
 # An order isn't taken for a station whose tickets would never be shown.
 mv kitchen/stations/grill kitchen/stations/charcoal
 ln -s charcoal kitchen/stations/grill
