@@ -718,19 +718,7 @@ fn Book.join_line(edit self) {
         == count_placed(old @orders, place) + Int(old @next_place <= place < @next_place)
     }
 
-    for dish_at, edit dish in order.dishes {
-      invariant every i in 0..dish_at {
-        every part in order.dishes[i].parts { part.place is not none }
-      }
-
-      for part_at, edit part in dish.parts {
-        invariant every i in 0..part_at { dish.parts[i].place is not none }
-
-        if part.place is not none { continue }
-        part.join_line(@next_place)
-        @next_place += 1
-      }
-    }
+    order.join_line(edit @next_place)
   }
 }
 

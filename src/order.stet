@@ -282,6 +282,42 @@ fn Order.pass_on_places(edit self, given_up: [Part]) {
   }
 }
 
+// Gives the next places to the parts that have none, as listed.
+pub fn Order.join_line(edit self, edit next_place: Int) {
+  claim @name == old @name and @dishes.size == old @dishes.size
+  claim every j, dish in old @dishes {
+    @dishes[j].parts.size == dish.parts.size and every k, part in dish.parts {
+      @dishes[j].parts[k].recipe == part.recipe
+        and @dishes[j].parts[k].ticket == part.ticket
+        and (part.place is none or @dishes[j].parts[k].place == part.place)
+    }
+  }
+
+  claim every dish in @dishes {
+    every part in dish.parts { part.place is not none }
+  }
+
+  claim every label: Label { @count(label) == (old self).count(label) }
+  claim next_place >= old next_place and every place: Int {
+    @count_placed(place)
+      == (old self).count_placed(place) + Int(old next_place <= place < next_place)
+  }
+
+  for dish_at, edit dish in @dishes {
+    invariant every i in 0..dish_at {
+      every part in @dishes[i].parts { part.place is not none }
+    }
+
+    for part_at, edit part in dish.parts {
+      invariant every i in 0..part_at { dish.parts[i].place is not none }
+
+      if part.place is not none { continue }
+      part.join_line(next_place)
+      next_place += 1
+    }
+  }
+}
+
 pub fn Order.asks_for(self, requests: [Request]) -> Bool {
   claim if result { is_order_for(self, requests) }
 

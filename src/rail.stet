@@ -149,6 +149,11 @@ pub fn is_outdated(entries: [Entry], at: Size) -> Bool {
 
 // Keeps just the file that counts for each ticket in a listing.
 pub fn furthest(entries: [Entry]) -> List<Entry> {
+  claim every entry in result { entries.has(entry) }
+  claim every i, entry in entries {
+    result.has(entry) or entries.get(i + 1)?.number == entry.number
+  }
+
   var kept = List<Entry>()
   for at, entry in entries {
     if not is_outdated(entries, at) { kept.push(entry) }

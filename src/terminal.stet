@@ -219,6 +219,18 @@ fn out_of_place(tickets: [Ticket], listings: [(Rail, List<Entry>)]) -> List<Tick
     }
   }
 
+  claim every held in tickets {
+    result.has(held) or any listing in listings { listing.0.station == held.recipe.station }
+  }
+
+  claim every listing in listings {
+    every held in tickets {
+      if held.recipe.station == listing.0.station {
+        result.has(held) or any entry in listing.1 { entry.number == held.number }
+      }
+    }
+  }
+
   var suspects =
     tickets.filter(held => listings.all(((at, _)) => at.station != held.recipe.station))
   for (at, entries) in listings {
