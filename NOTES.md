@@ -1,7 +1,7 @@
 # Notes
 
 ## Open questions about the spec
-None.
+- What if a ticket has files at two stations, as when a backup is restored after its station's folder was renamed? The rule for several files only covers its own station. So its own folder's file still counts, even if the other is further along, and a cook at either can start a waiting copy. That can get it cooked twice. Should the terminals refuse instead?
 
 ## Rules that must always hold
 1. A ticket is either caught before cooking or acknowledged as started, and never both.

@@ -240,14 +240,11 @@ fn wait_for_ticket(
 
 // Whether the cook's input has ended. Whatever was typed before that stays to be read.
 fn has_left(edit input: io.Reader) -> Bool {
-  buffered = tasks.limit_waits(10ms, () => input.fill(max_read_ahead)) catch io.Error {
-    reason: :busy | :canceled,
-    ..,
-  } {
-    return false
-  }
-
-  buffered < max_read_ahead
+  tasks.limit_waits(10ms, () => {
+    (input.fill(max_read_ahead) < max_read_ahead) catch io.Error { reason: :busy | :canceled, .. } {
+      false
+    }
+  })
 }
 
 // Trying a ticket's lock opens and closes its file, so an idle cook who woke for any change would

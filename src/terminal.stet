@@ -164,7 +164,7 @@ fn Turn.save(edit self) {
 }
 
 // Shows the stations the drafts that are in the saved book, and removes the files that it no longer
-// needs. A ticket has one file from first to last, so no crash can get it issued twice.
+// needs. A ticket is only ever written as one draft, so no crash can get it issued twice.
 fn Turn.tidy_rails(self) {
   claim before Rail.move(at, number, from, _) { from is :draft and is_booked(@book, at, number) }
   claim before Rail.remove(at, entry) { not is_booked(@book, at, entry.number) }
