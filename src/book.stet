@@ -701,25 +701,7 @@ fn Book.join_line(edit self) {
       == count_placed(old @orders, place) + Int(old @next_place <= place < @next_place)
   }
 
-  for order_at, edit order in @orders {
-    invariant has_every_place(@orders[..order_at])
-    invariant every label: Label {
-      count_ordered(@orders, label) == count_ordered(old @orders, label)
-    }
-
-    invariant @orders.size == old @orders.size and every i in 0..@orders.size {
-      is_same_order(@orders[i], (old @orders)[i]) and every j, dish in @orders[i].dishes {
-        every k, part in dish.parts { part.ticket == (old @orders)[i].dishes[j].parts[k].ticket }
-      }
-    }
-
-    invariant @next_place >= old @next_place and every place: Int {
-      count_placed(@orders, place)
-        == count_placed(old @orders, place) + Int(old @next_place <= place < @next_place)
-    }
-
-    order.join_line(edit @next_place)
-  }
+  for edit order in @orders { order.join_line(edit @next_place) }
 }
 
 // A claim can't name a callback's calls, so they all go through here.
