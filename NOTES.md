@@ -1,15 +1,12 @@
 # Notes
 
-## Open questions about the spec
-- What if a ticket has files at two stations, as when a backup is restored after its station's folder was renamed? The rule for several files only covers its own station. So its own folder's file still counts, even if the other is further along, and a cook at either can start a waiting copy. That can get it cooked twice. Should the terminals refuse instead?
-
 ## Rules that must always hold
 1. A ticket is either caught before cooking or acknowledged as started, and never both.
 2. No two cooks work on one ticket, and nothing is cooked twice because a waiter tried again.
 3. A dish is ready only when all of its components are finished, and are what the latest accepted order asks for.
 4. A guest never gets reused food unless every modification matches, and one portion never goes to two guests.
 5. Whatever an accepted order needs gets cooked, even if a terminal or a station dies or the power fails.
-6. Food that was started is served, kept as a spare or counted as waste. It never just disappears, except that removing an order from book.json, or deleting a ticket's file, may leave started food uncounted.
+6. Food that was started is served, kept as a spare or counted as waste. It never just disappears, with three exceptions that may leave it uncounted: removing an order from book.json, deleting a ticket's file, and restoring a backup after moving a station's folder. The last can also get food cooked twice, since a ticket with files at two stations goes by its own station's.
 7. No menu edit changes or removes a dish that a guest has ordered and still asks for.
 8. A spare is never reused once the menu's time has passed since it was finished. Nor is stale food, even if a cook has finished it since.
 9. Binned food is never served or reused, and counts as waste exactly once, even if a terminal dies or the power fails.
