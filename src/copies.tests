@@ -131,3 +131,15 @@ test "wherever a claim and a restore cut into a cook or a waiter, the ticket is 
     expect told.count("started #1") + told.count("caught") == 1
   })
 }
+
+test "a ticket with files at two stations goes by its own station's" {
+  in_kitchen(() => {
+    write_file("stations/deep/1.done", order_fries())
+    expect chase("show") == """
+      t1, revision 1: due in 3 min
+        fries       not ready
+          #1 fries  waiting at fryer
+      """
+    expect read_file("stations/deep/1.done") is none
+  })
+}

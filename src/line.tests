@@ -20,7 +20,14 @@ test "a lost ticket's replacement is timed and cooked in its place" {
   in_kitchen(() => {
     for name in ["t1", "t2", "t3"] { _ = chase("order {name} fries") }
     remove_file("stations/fryer/2.waiting")
-    expect run_command("show t2").stdout.starts_with("t2, revision 1: due in 6 min")
+    result = run_command("show t2")
+    expect result.exit_code == 0 and result.stderr.contains("since its file is gone")
+    expect result.stdout == """
+      t2, revision 1: due in 6 min
+        fries       not ready
+          #4 fries  waiting at fryer
+
+      """
     expect chase("show t3").starts_with("t3, revision 1: due in 9 min")
     expect cooking_order("fryer") == [1, 4, 3]
   })

@@ -3,6 +3,7 @@ import json
 import server/scenarios {
   check_all_or_nothing, move_clock, read_file, remove_file, run_command, write_file,
 }
+import ./samples { menu_json }
 import ./scenes { chase, cook_all, in_kitchen, refusal, start_one }
 
 with scenarios
@@ -16,6 +17,15 @@ test "the menu lists each dish's components and modifications" {
       fries         fries              [+no-salt]
       salad         salad              [+no-nuts]
       """
+  })
+}
+
+test "the kitchen can be another folder" {
+  in_kitchen(() => {
+    dishes = chase("menu")
+    remove_file("menu.json")
+    write_file("east/menu.json", menu_json)
+    expect chase("--kitchen east menu") == dishes
   })
 }
 
@@ -74,6 +84,23 @@ test "a book that's damaged or older than the tickets stops the terminals" {
     expect refusal("order t5 salad").starts_with("chase: book.json: ")
     remove_file("book.json")
     expect refusal("order t5 salad") == "chase: book.json is older than ticket #1 at fryer"
+  })
+}
+
+test "stations are tidied in turn, as far as the first ticket that the book is older than" {
+  in_kitchen(() => {
+    _ = chase("order t1 fries salad")
+    _ = cook_all("larder")
+    _ = chase("order t2 fries salad")
+    _ = cook_all("fryer")
+    _ = chase("serve t1")
+    for name in ["fryer/1.done", "larder/2.done", "larder/6.done", "larder/7.draft"] {
+      write_file("stations/{name}", "x")
+    }
+
+    expect refusal("show") == "chase: book.json is older than ticket #6 at larder"
+    for name in ["fryer/1.done", "larder/2.done"] { expect read_file("stations/{name}") is none }
+    for name in ["6.done", "7.draft"] { expect read_file("stations/larder/{name}") == "x" }
   })
 }
 

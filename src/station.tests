@@ -63,6 +63,35 @@ test "a ticket is taken over once its cook has died, and not before" {
   })
 }
 
+test "a cook who takes over an order's last ticket gets it served" {
+  in_kitchen(() => {
+    _ = chase("order t1 burger+cheese")
+    for station in ["grill", "larder"] { _ = cook_all(station) }
+    start_one("fryer")
+    expect refusal("serve t1") == "chase: order t1 isn't ready"
+
+    cook = run_command("station fryer --until-idle", input: "\n\n2\n3\n\n")
+    expect cook.exit_code == 0
+    expect cook.stdout == """
+      press Enter for the next ticket
+      took over #3 fries
+      type 3 when it's done
+      type 3 when it's done
+      type 3 when it's done
+      done #3 fries
+      press Enter for the next ticket
+
+      """
+    expect chase("serve t1") == """
+      t1, revision 1: served
+        burger+cheese      ready
+          #1 patty+cheese  done at grill
+          #2 bun           done at larder
+          #3 fries         done at fryer
+      """
+  })
+}
+
 test "cooks who work at once never share a ticket" {
   in_kitchen(() => {
     _ = chase("order t4 salad salad salad")

@@ -77,6 +77,14 @@ test "an amendment can be repeated, and needn't overwrite one that its waiter ha
   })
 }
 
+test "a revision that the order hasn't reached is refused too" {
+  in_kitchen(() => {
+    _ = chase("order t3 fries")
+    expect refusal("amend t3 salad --revision 2")
+      == "chase: order t3 is at revision 1, so look at it again"
+  })
+}
+
 test "a closed order's revision doesn't fit the next order of that name" {
   in_kitchen(() => {
     expect chase("order t4 salad").starts_with("t4, revision 1")
