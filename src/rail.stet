@@ -51,7 +51,7 @@ pub fn Rail.create(kitchen: Path, station: Name) -> Rail {
 
 // `all` leaves out a link, so its drafts would never be shown. Nor can it follow one, since two
 // stations in one folder would remove each other's tickets.
-fn Rail.refuse_link(self) {
+pub fn Rail.refuse_link(self) {
   if file_details.metadata(@folder, follow: false) is some(found) and found.kind != :folder {
     fail error.other("stations/{@station} has to be a folder, and not a link")
   }
@@ -69,54 +69,8 @@ pub fn has_work(kitchen: Path, station: Name) -> Bool {
   furthest(found.list()).any(entry => entry.stage is :draft | :waiting | :cooking)
 }
 
-// Fails if any of these tickets has been moved elsewhere under stations/. It would otherwise pass
-// for lost at its own station, and for litter at another.
-pub fn check_places(kitchen: Path, tickets: [Ticket]) {
-  claim if succeeds {
-    every held in tickets { is_checked(held) }
-  }
-
-  if tickets.is_empty() { return }
-  off_rails = find_off_rails(kitchen)
-  for held in tickets { check_place(kitchen, held, off_rails) }
-}
-
-pub spec fn is_checked(held: Ticket) -> Bool {
-  any check_place(_, checked, _) returned _ { checked == held }
-}
-
-fn check_place(kitchen: Path, held: Ticket, off_rails: Map<Int, Text>) {
-  home = Rail.of(kitchen, held.recipe.station)
-  rails = all(kitchen)
-  other = rails.first_where(at => at.station != home.station and at.has(held.number))
-  folder = other?.station else off_rails.get(held.number) else return
-  home.refuse_link()
-  if home.has(held.number) { return }
-  fail error.other(
-    "ticket #{held.number} belongs at {home.station}, but its file is at {folder}, so move it back"
-  )
-}
-
-// Gives the folder of each ticket's file that's under stations/, but not directly in a station's
-// folder. No cook renames those, so one listing finds them all.
-fn find_off_rails(kitchen: Path) -> Map<Int, Text> {
-  files = io.walk("{kitchen}/stations", _ => true) catch io.Error { reason: :missing, .. } { [] }
-  var folders = Map<Int, Text>()
-  for file in files {
-    if file.stat.kind is :folder or file.name.count("/") == 1 { continue }
-    (folder, name) = match file.name.cut_last('/') {
-      (above, some(last)) => (above, last)
-      (only, none) => ("stations/", only)
-    }
-
-    if parse_name(name) is some(entry) { folders[entry.number] = folder }
-  }
-
-  folders
-}
-
 // Like `locate`, it can't miss a ticket that's being renamed.
-fn Rail.has(self, number: Int) -> Bool {
+pub fn Rail.has(self, number: Int) -> Bool {
   Stage.all.any(stage => @entered(number, stage) is not none)
 }
 
@@ -124,7 +78,7 @@ fn file_name(number: Int, stage: Stage) -> Text { "{number}.{stage.name}" }
 
 pub fn Rail.file(self, number: Int, stage: Stage) -> Path { "{@folder}/{file_name(number, stage)}" }
 
-fn parse_name(name: Str) -> Entry? {
+pub fn parse_name(name: Str) -> Entry? {
   (digits, suffix) = name.cut('.')
   entry = Entry { number: try digits.to_int(), stage: try Stage.from_name(try suffix) }
   if file_name(entry.number, entry.stage) == name { entry } else { none }

@@ -8,7 +8,8 @@ import io
 import json
 import ./book { Book, Event }
 import ./menu { Menu }
-import ./rail { Entry, Rail, is_checked }
+import ./moved { is_checked }
+import ./rail { Entry, Rail }
 import ./ticket { Sighting, Ticket }
 
 pub unique type Turn {
@@ -132,7 +133,7 @@ fn Turn.settle(edit self) {
   prove every event in @book.unread() { (old @book).unread().has(event) or is_true_news(event) }
 
   // A ticket that seems lost may have been moved since the turn began.
-  rail.check_places(@kitchen, @book.lost_tickets())
+  moved.check(@kitchen, @book.lost_tickets())
   rail.write_drafts(@kitchen, new_tickets)
 
   // No power cut may undo a rename that the book or the waiter relies on, even if a station made
@@ -178,7 +179,7 @@ fn Turn.tidy_rails(self) {
 
   tickets = @book.tickets()
   listings = rail.all(@kitchen).map(at => (at, at.list()))
-  rail.check_places(@kitchen, out_of_place(tickets, listings))
+  moved.check(@kitchen, moved.suspects(tickets, listings))
 
   booked =
     Map.of(tickets, held => ((copy held.recipe.station[..], held.number), held.place_in_line()))
@@ -205,42 +206,6 @@ fn Turn.tidy_rails(self) {
     // Otherwise a power cut could hide a new ticket from its station until the next turn.
     each_rail.sync()
   }
-}
-
-// The tickets that aren't listed at their own station, or are listed at another.
-fn out_of_place(tickets: [Ticket], listings: [(Rail, List<Entry>)]) -> List<Ticket> {
-  claim every listing in listings {
-    every entry in listing.1 {
-      every held in tickets {
-        if held.number == entry.number and held.recipe.station != listing.0.station {
-          result.has(held)
-        }
-      }
-    }
-  }
-
-  claim every held in tickets {
-    result.has(held) or any listing in listings { listing.0.station == held.recipe.station }
-  }
-
-  claim every listing in listings {
-    every held in tickets {
-      if held.recipe.station == listing.0.station {
-        result.has(held) or any entry in listing.1 { entry.number == held.number }
-      }
-    }
-  }
-
-  var suspects =
-    tickets.filter(held => listings.all(((at, _)) => at.station != held.recipe.station))
-  for (at, entries) in listings {
-    numbers = Set.of(entries.map(entry => entry.number))
-    for held in tickets {
-      if numbers.has(held.number) != (held.recipe.station == at.station) { suspects.push(held) }
-    }
-  }
-
-  suspects
 }
 
 // Withdrawing this ticket from its own station's rail ended that way.
