@@ -5,8 +5,15 @@ import io
 import ./rail { Entry, Rail }
 import ./ticket { Ticket }
 
+// Lists every rail, and fails if that shows one of these tickets to have been moved.
+pub fn checked_listings(kitchen: Path, tickets: [Ticket]) -> List<(Rail, List<Entry>)> {
+  listings = rail.all(kitchen).map(at => (at, at.list()))
+  check(kitchen, suspects(tickets, listings))
+  listings
+}
+
 // The tickets that aren't listed at their own station, or are listed at another.
-pub fn suspects(tickets: [Ticket], listings: [(Rail, List<Entry>)]) -> List<Ticket> {
+fn suspects(tickets: [Ticket], listings: [(Rail, List<Entry>)]) -> List<Ticket> {
   claim every listing in listings {
     every entry in listing.1 {
       every held in tickets {

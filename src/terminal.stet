@@ -178,34 +178,55 @@ fn Turn.tidy_rails(self) {
   }
 
   tickets = @book.tickets()
-  listings = rail.all(@kitchen).map(at => (at, at.list()))
-  moved.check(@kitchen, moved.suspects(tickets, listings))
-
-  booked =
+  booked: Booked =
     Map.of(tickets, held => ((copy held.recipe.station[..], held.number), held.place_in_line()))
-  for (each_rail, entries) in listings {
-    var drafts = List<(Int, Int)>()
-    for at, entry in entries {
-      is_outdated = rail.is_outdated(entries, at)
-      if booked.get((each_rail.station, entry.number)) is some(place) {
-        if entry.stage is :draft and not is_outdated { drafts.push((place, entry.number)) }
-      } else if entry.stage is not :draft and entry.number >= @book.next_ticket {
-        // Its number would be used again, and then its food would pass for another's.
-        fail error.other("book.json is older than ticket #{entry.number} at {each_rail.station}")
-      } else {
-        each_rail.remove(entry)
-
-        // An outdated copy would be cooked if it outlasted the file that counts.
-        if is_outdated { each_rail.sync() }
-      }
-    }
-
-    // An idle cook takes the first that appears, so they appear in the order of their places.
-    for (_, number) in drafts.sorted() { _ = each_rail.move(number, :draft, :waiting) }
-
-    // Otherwise a power cut could hide a new ticket from its station until the next turn.
-    each_rail.sync()
+  for (each_rail, entries) in moved.checked_listings(@kitchen, tickets) {
+    issued = count_issued(entries, @book.next_ticket)
+    remove_litter(each_rail, entries[..issued], booked)
+    refuse_old_book(each_rail, entries[issued..])
+    show_drafts(each_rail, entries, booked)
   }
+}
+
+// The place in line of each of the book's tickets, by its station and its number.
+type Booked = Map<(Text, Int), Int>
+
+// How many files come before the first that a cook could see, but that the book hasn't issued.
+fn count_issued(entries: [Entry], next_ticket: Int) -> Size {
+  entries.find_where(entry => entry.stage is not :draft and entry.number >= next_ticket)
+    else entries.size
+}
+
+// An unissued ticket's number would be used again, and then its food would pass for another's.
+fn refuse_old_book(at: Rail, unissued: [Entry]) {
+  if unissued.first() is some(entry) {
+    fail error.other("book.json is older than ticket #{entry.number} at {at.station}")
+  }
+}
+
+// Removes the files of the tickets that the book doesn't have at this station.
+fn remove_litter(at: Rail, entries: [Entry], booked: Booked) {
+  for i, entry in entries {
+    if booked.has((at.station, entry.number)) { continue }
+    at.remove(entry)
+
+    // An outdated copy would be cooked if it outlasted the file that counts.
+    if rail.is_outdated(entries, i) { at.sync() }
+  }
+}
+
+fn show_drafts(at: Rail, entries: [Entry], booked: Booked) {
+  var drafts = List<(Int, Int)>()
+  for i, entry in entries {
+    if entry.stage is not :draft or rail.is_outdated(entries, i) { continue }
+    if booked.get((at.station, entry.number)) is some(place) { drafts.push((place, entry.number)) }
+  }
+
+  // An idle cook takes the first that appears, so they appear in the order of their places.
+  for (_, number) in drafts.sorted() { _ = at.move(number, :draft, :waiting) }
+
+  // Otherwise a power cut could hide a new ticket from its station until the next turn.
+  at.sync()
 }
 
 // Withdrawing this ticket from its own station's rail ended that way.
