@@ -1,6 +1,6 @@
 // The open orders, and the tickets that were issued for them. It touches no files: the terminal
 // tells it what's on the rails.
-part book_terms
+part book_formats, book_checks, book_terms
 
 import error
 import json { Json }
@@ -23,93 +23,6 @@ pub type Book {
   claim every method except [drop, keep_as_spare, tell, write_off] {
     if succeeds and (old self).is_sound() { @is_sound() and @next_ticket >= old @next_ticket }
   }
-
-pub Book is Json {
-  is_saved = true
-  skip news
-  version = 4
-
-  // Only the version is new here, so that an older terminal can't drop the orders' additions.
-  fn upgrade(take third: BookV3) -> Book {
-    Book {
-      next_ticket: third.next_ticket,
-      next_place: third.next_place,
-      orders: third.orders,
-      dropped: third.dropped,
-      spares: third.spares,
-      waste: third.waste,
-      closed_revision: third.closed_revision,
-    }
-  }
-}
-
-data BookV3 {
-  next_ticket: Int,
-  next_place: Int,
-  orders: List<Order>,
-  dropped: List<Leftover>,
-  spares: List<Leftover>,
-  waste: Map<Text, Int>,
-  closed_revision: Int,
-}
-
-pub BookV3 is Json {
-  version = 3
-
-  fn upgrade(take second: BookV2) -> BookV3 {
-    for edit order in second.orders {
-      for edit dish in order.dishes {
-        for edit part in dish.parts {
-          if part.ticket is some(held) { part.join_line(held.number) }
-        }
-      }
-    }
-
-    BookV3 {
-      next_ticket: second.next_ticket,
-      next_place: second.next_ticket,
-      orders: second.orders,
-      dropped: second.dropped,
-      spares: second.spares,
-      waste: second.waste,
-      closed_revision: second.closed_revision,
-    }
-  }
-}
-
-data BookV2 {
-  next_ticket: Int,
-  orders: List<Order>,
-  dropped: List<Leftover>,
-  spares: List<Leftover>,
-  waste: Map<Text, Int>,
-  closed_revision: Int,
-}
-
-pub BookV2 is Json {
-  version = 2
-
-  fn upgrade(take first: BookV1) -> BookV2 {
-    BookV2 {
-      next_ticket: first.next_ticket,
-      orders: first.orders,
-      dropped: first.dropped,
-      spares: first.spares,
-      waste: first.waste,
-      closed_revision: 0,
-    }
-  }
-}
-
-data BookV1 {
-  next_ticket: Int = 1,
-  orders: List<Order> = [],
-  dropped: List<Leftover> = [],
-  spares: List<Leftover> = [],
-  waste: Map<Text, Int> = Map(),
-}
-
-pub BookV1 is Json
 
 // A ticket that an order has given up.
 pub data Leftover { order: Name, ticket: Ticket }
@@ -151,72 +64,6 @@ pub fn Book.new() -> Book {
     spares: [],
     waste: Map(),
     closed_revision: 0,
-  }
-}
-
-// Reads a saved book. One that's damaged could still be valid JSON, so its numbers are checked.
-pub fn Book.decode(saved: [u8]) -> Book {
-  claim if succeeds { result.is_sound() and result.news.is_empty() }
-
-  loaded = Book { ..json.decode_saved<Book>(saved), news: [] }
-  check_numbers(loaded.tickets(), loaded.next_ticket)
-  check_line(loaded.parts(), loaded.next_place)
-  loaded.check_counts()
-  loaded
-}
-
-// No kitchen could count this far, and it leaves a turn room to count on without overflow.
-const max_count = 1 << 62
-
-fn Book.check_counts(self) {
-  revisions = @orders.map(order => order.revision)
-  for count in revisions + @waste.values() + [@next_ticket, @next_place, @closed_revision] {
-    if count > max_count { fail error.other("{count} is too large a count") }
-  }
-}
-
-fn check_numbers(tickets: [Ticket], next_ticket: Int) {
-  claim succeeds
-    == every label: Label { count_in(tickets, label) <= Int(label.number < next_ticket) }
-
-  var seen = Set<Int>()
-  for at, held in tickets {
-    invariant every label: Label {
-      count_in(tickets[..at], label) <= Int(seen.has(label.number))
-    }
-
-    invariant every number in seen {
-      number < next_ticket and count_in(tickets[..at], Label { number, recipe: none }) == 1
-    }
-
-    prove count_in(tickets, Label { number: held.number, recipe: none })
-      > count_in(tickets[..at], Label { number: held.number, recipe: none })
-    if held.number >= next_ticket {
-      fail error.other("ticket #{held.number} hasn't been issued yet")
-    }
-
-    if seen.has(held.number) { fail error.other("ticket #{held.number} is there twice") }
-    seen.add(held.number)
-  }
-}
-
-fn check_line(parts: [Part], next_place: Int) {
-  claim if succeeds {
-    every place: Int {
-      parts.count(part => part.place == place) <= Int(place < next_place)
-    }
-  }
-
-  var seen = Set<Int>()
-  for at, part in parts {
-    invariant every place: Int {
-      parts[..at].count(earlier => earlier.place == place) <= Int(seen.has(place))
-    }
-
-    place = part.place else continue
-    if place >= next_place { fail error.other("place {place} hasn't been issued yet") }
-    if seen.has(place) { fail error.other("place {place} is there twice") }
-    seen.add(place)
   }
 }
 
