@@ -29,14 +29,16 @@ pub data Leftover { order: Name, ticket: Ticket }
 
 // Something that happened to one of an order's tickets.
 pub data Event { order: Name, ticket: Ticket, outcome: Outcome }
-pub type Outcome = ordered | caught | too_late | reused(from: Name) | binned | spoiled | lost
+
+// Food is binned for one of two reasons: it's too old to reuse, or a waiter says that it's spoiled.
+pub type Outcome = ordered | caught | too_late | reused(from: Name) | too_old | spoiled | lost
 
 pub type Refusal =
   | not_open(Name)
   | already_open(Name)
   | not_ready(Name)
   | not_finished(number: Int)
-  | stale(Name, revision: Int)
+  | wrong_revision(Name, revision: Int)
   | added_already(Name, revision: Int)
 
 pub Refusal is Shown {
@@ -46,7 +48,8 @@ pub Refusal is Shown {
       :already_open(name) => "order {name} is already open with other dishes"
       :not_ready(name) => "order {name} isn't ready"
       :not_finished(number) => "#{number} isn't finished food, so nothing was binned"
-      :stale(name, revision) => "order {name} is at revision {revision}, so look at it again"
+      :wrong_revision(name, revision) =>
+        "order {name} is at revision {revision}, so look at it again"
       :added_already(name, revision) =>
         "these dishes were added already to order {name}, and --revision {revision} adds them again"
     }

@@ -49,11 +49,11 @@ type Service {
 const spare_life = 10m
 
 fn Portion.is_too_old(self, now: Moment) -> Bool {
-  @is_stale or (@fate is :on_rail(:done(since, _)) and now - since >= spare_life)
+  @is_stale or (@fate is :on_rail(:done(finished, _)) and now - finished >= spare_life)
 }
 
 fn advance(edit portion: Portion, now: Moment) {
-  if portion.fate is :on_rail(:cooking(since)) { portion.fate = :on_rail(:done(now, since)) }
+  if portion.fate is :on_rail(:cooking(started)) { portion.fate = :on_rail(:done(now, started)) }
   if portion.fate is :on_rail(:waiting) { portion.fate = :on_rail(:cooking(now)) }
 }
 
@@ -89,11 +89,11 @@ fn Service.settle(edit self, is_outrun: Bool) {
     edit portion = @portion(event.ticket.number)
     expect (event.outcome is :caught) == (portion.fate is :withdrawn)
     if event.outcome is :too_late | :reused(_) { expect portion.fate is not :on_rail(:waiting) }
-    if event.outcome is :binned | :reused(_) {
-      expect portion.is_too_old(@now) == (event.outcome is :binned)
+    if event.outcome is :too_old | :reused(_) {
+      expect portion.is_too_old(@now) == (event.outcome is :too_old)
     }
 
-    if event.outcome is :binned | :spoiled { portion.fate = :binned }
+    if event.outcome is :too_old | :spoiled { portion.fate = :binned }
   }
 
   state = json.decode<Book>(json.encode(state))
@@ -148,7 +148,7 @@ fn Service.pass_time(edit self) {
       3m
     }
 
-    if portion.fate is :on_rail(:cooking(since)) and @now >= since + cooking_time + spare_life {
+    if portion.fate is :on_rail(:cooking(started)) and @now >= started + cooking_time + spare_life {
       portion.is_stale = true
     }
   }
@@ -283,7 +283,7 @@ test "an amendment to the revision that a waiter saw is refused just if the orde
   }
 
   if has_changed {
-    expect service.book.amend("ann", requests("burger"), revision) fails :stale(_, _)
+    expect service.book.amend("ann", requests("burger"), revision) fails :wrong_revision(_, _)
   } else {
     expect service.book.amend("ann", requests("burger"), revision)
   }

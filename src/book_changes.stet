@@ -40,7 +40,7 @@ pub fn Book.amend(edit self, name: Name, requests: [Request], seen: Int?) -> Boo
   edit order = @orders[at]
   if order.asks_for(requests) { return false }
   if seen is some(revision) and revision != order.revision {
-    fail Refusal.stale(name, order.revision)
+    fail Refusal.wrong_revision(name, order.revision)
   }
 
   @drop(name, order.amend(requests))

@@ -110,7 +110,7 @@ fn Book.bin_old_spares(edit self, now: Moment, life: Duration) {
     }
 
     if spare.ticket.is_too_old(now, life) {
-      @write_off(spare, :binned)
+      @write_off(spare, :too_old)
     } else {
       @spares.push(spare)
     }

@@ -64,7 +64,7 @@ spec fn count_left(leftovers: [Leftover], label: Label) -> Int {
 }
 
 spec fn count_closed(news: [Event], label: Label) -> Int {
-  news.sum(event => if event.outcome is :caught | :binned | :spoiled | :lost {
+  news.sum(event => if event.outcome is :caught | :too_old | :spoiled | :lost {
     event.ticket.count(label)
   } else {
     0
@@ -85,7 +85,7 @@ spec fn has_same_tickets(book: Book, earlier: Book) -> Bool {
 spec fn Book.wasted(self) -> Int { @waste.values().sum() }
 
 spec fn count_binned(news: [Event]) -> Int {
-  news.count(event => event.outcome is :binned | :spoiled)
+  news.count(event => event.outcome is :too_old | :spoiled)
 }
 
 // The waste has grown by one for each portion that was binned since.

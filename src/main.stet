@@ -48,19 +48,19 @@ Chase is cli.Cli { kitchen as "-k --kitchen FOLDER", command as "COMMAND" }
 type Command =
   | menu  // list the dishes and their modifications
   | order(name: Name, dishes: Dishes)  // open an order, as in: order t4 steak-frites+rare salad
-  | amend(name: Name, dishes: Dishes, Amend)  // replace all of an order's dishes with these
-  | add(name: Name, dishes: Dishes, Amend)  // put these dishes at the end of an open order
+  | amend(name: Name, dishes: Dishes, Revision)  // replace all of an order's dishes with these
+  | add(name: Name, dishes: Dishes, Revision)  // put these dishes at the end of an open order
   | cancel(name: Name)  // call off an order
   | bin(numbers: Numbers)  // throw away finished food that's spoiled, and order it again
   | serve(name: Name)  // take a ready order to its guests, and close it
   | show(name: Name?)  // show one order, or the whole kitchen
   | station(name: Name, station.Options)  // cook at a station, one ticket at a time
 
-data Amend {
+data Revision {
   revision: Int?,  // refuse if the order is no longer at this revision
 }
 
-Amend is cli.Cli
+Revision is cli.Cli
 
 type Dishes = List<Text> where it.size > 0
 type Numbers = List<Int> where it.size > 0

@@ -145,8 +145,8 @@ pub fn Rail.finish(self, held: Ticket) -> Bool {
   claim before io.save(path, contents, durable) {
     identical(path, @file(held.number, :done))
       and durable
-      and last Rail.entered(_, held.number, :cooking) returned some(since)
-      and json.spells(contents, Slip { ..held.slip(), started: since })
+      and last Rail.entered(_, held.number, :cooking) returned some(start)
+      and json.spells(contents, Slip { ..held.slip(), started: start })
   }
 
   claim before Rail.remove(at, entry) {
@@ -194,9 +194,9 @@ pub fn Rail.locate(self, number: Int) -> Sighting {
     match result {
       :found(:waiting) => Rail.entered(_, _, :waiting) returned some(_) and has_none_after(:waiting)
       :withdrawn => Rail.entered(_, _, :withdrawn) returned some(_) and has_none_after(:withdrawn)
-      :found(:cooking(since)) =>
-        Rail.entered(_, _, :cooking) returned some(since) and has_none_after(:cooking)
-      :found(:done(since, _)) => Rail.entered(_, _, :done) returned some(since)
+      :found(:cooking(started)) =>
+        Rail.entered(_, _, :cooking) returned some(started) and has_none_after(:cooking)
+      :found(:done(finished, _)) => Rail.entered(_, _, :done) returned some(finished)
         and last Rail.read_done(_, number, _) returned found
         and found == result
       :lost => has_none_after(:draft) or Rail.read_done returned :lost
@@ -206,16 +206,16 @@ pub fn Rail.locate(self, number: Int) -> Sighting {
   var sighting: Sighting = :lost
   if @entered(number, :waiting) is not none { sighting = :found(:waiting) }
   if @entered(number, :withdrawn) is not none { sighting = :withdrawn }
-  if @entered(number, :cooking) is some(since) { sighting = :found(:cooking(since)) }
-  if @entered(number, :done) is some(since) { sighting = @read_done(number, since) }
+  if @entered(number, :cooking) is some(started) { sighting = :found(:cooking(started)) }
+  if @entered(number, :done) is some(finished) { sighting = @read_done(number, finished) }
   sighting
 }
 
-fn Rail.read_done(self, number: Int, since: Moment) -> Sighting {
+fn Rail.read_done(self, number: Int, finished: Moment) -> Sighting {
   claim before io.read(path, _) { identical(path, @file(number, :done)) }
   claim if succeeds {
-    if result is :found(:done(finished, started)) {
-      finished == since and any io.read(_, _) returned read_back {
+    if result is :found(:done(time, started)) {
+      time == finished and any io.read(_, _) returned read_back {
         every written: Slip {
           if json.spells(read_back, written) { started == written.started }
         }
@@ -226,8 +226,8 @@ fn Rail.read_done(self, number: Int, since: Moment) -> Sighting {
   }
 
   contents = io.read(@file(number, :done)) catch io.Error { reason: :missing, .. } { return :lost }
-  slip = json.decode<Slip>(contents) catch _ { return :found(:done(since, none)) }
-  :found(:done(since, slip.started))
+  slip = json.decode<Slip>(contents) catch _ { return :found(:done(finished, none)) }
+  :found(:done(finished, slip.started))
 }
 
 spec fn has_none_after(stage: Stage) -> Bool {
@@ -267,11 +267,11 @@ pub spec fn is_located(at: Rail, number: Int, sighting: Sighting) -> Bool {
 pub fn Rail.entered(self, number: Int, stage: Stage) -> Moment? {
   claim before file_details.metadata(path, _) { identical(path, @file(number, stage)) }
   claim if succeeds { (result is none) == (file_details.metadata returned none) }
-  claim if succeeds and result is some(since) {
+  claim if succeeds and result is some(time) {
     last file_details.metadata returned some(seen)
-      and since <= seen.modified.moment()
-      and since <= seen.changed.moment()
-      and (since == seen.modified.moment() or seen.changed.moment() < seen.modified.moment())
+      and time <= seen.modified.moment()
+      and time <= seen.changed.moment()
+      and (time == seen.modified.moment() or seen.changed.moment() < seen.modified.moment())
   }
 
   details = try file_details.metadata(@file(number, stage), follow: false)

@@ -8,7 +8,7 @@ import ./scenes { abandon_kitchens, chase, cook_all, in_kitchen, refusal, start_
 
 with scenarios
 
-test "a chmod doesn't make a stale spare fresh" {
+test "a chmod doesn't make an expired spare fresh" {
   in_kitchen(() => {
     write_file("menu.json", menu_json.replace("600", "2"))
     _ = chase("order t1 fries")

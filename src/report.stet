@@ -44,7 +44,7 @@ fn event_row(event: Event) -> List<Text> {
       "of {event.order}, since {event.ticket.recipe.station} had started it",
     ]
     :reused(from) => ["reused", title, "from {from}, for {event.order}"]
-    :binned => ["binned", title, "from {event.order}, since it's too old to reuse"]
+    :too_old => ["binned", title, "from {event.order}, since it's too old to reuse"]
     :spoiled => ["binned", title, "from {event.order}, since it was spoiled"]
     :lost => ["lost", title, "of {event.order}, since its file is gone"]
   }
@@ -57,7 +57,7 @@ pub fn waste(news: [Event]) -> Text {
   for event in news.filter(each_event => each_event.outcome is :too_late | :spoiled) {
     match last_outcome.get(event.ticket.number) {
       some(:reused(_)) => {}
-      some(:binned | :spoiled) => text.add("wasted: {event.ticket.title()}\n")
+      some(:too_old | :spoiled) => text.add("wasted: {event.ticket.title()}\n")
       else => text.add("wasted: {event.ticket.title()}, unless an order wants it in time\n")
     }
   }

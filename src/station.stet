@@ -103,11 +103,11 @@ fn take_over(at: Rail, number: Int) -> Held? {
   var held = try hold(at, number, :cooking)
 
   // Its cook may have finished between the open and the lock.
-  :found(:cooking(since)) = at.locate(number) else return none
+  :found(:cooking(started)) = at.locate(number) else return none
 
   // Or it was an outdated copy, and a terminal has just removed it and then the finished one.
   if at.entered(number, :cooking) is none { return none }
-  held.ticket.progress = :cooking(since)
+  held.ticket.progress = :cooking(started)
   held
 }
 

@@ -3,7 +3,7 @@ import json { Json }
 import ./food { Food, Name, Recipe, Seconds }
 
 // An older build's cook didn't note when finished food was started.
-pub type Progress = waiting | cooking(since: Moment) | done(since: Moment, started: Moment?)
+pub type Progress = waiting | cooking(started: Moment) | done(finished: Moment, started: Moment?)
 
 // The progress isn't saved. The ticket's file is the only record of it, so the two can
 // never disagree.
@@ -47,7 +47,8 @@ pub fn Ticket.time_left(self, now: Moment) -> Duration {
   whole = @recipe.cooking_time()
   match @progress {
     :waiting => whole
-    :cooking(since) => max(whole - max(now - since, 0s), 0s)  // The clock may have been set back.
+    // The clock may have been set back.
+    :cooking(started) => max(whole - max(now - started, 0s), 0s)
     :done(_, _) => 0s
   }
 }
@@ -58,8 +59,8 @@ pub fn Ticket.is_too_old(self, now: Moment, life: Duration) -> Bool {
   match @progress {
     :waiting => false
     :cooking(started) => @lateness(started, now) >= life
-    :done(since, started) =>
-      now - since >= life or (started is some(start) and @lateness(start, since) >= life)
+    :done(finished, started) =>
+      now - finished >= life or (started is some(start) and @lateness(start, finished) >= life)
   }
 }
 
