@@ -1,7 +1,7 @@
 // An order as it was last accepted, and the ticket that stands behind each of its components.
 import json { Json }
 import ./food { Food, Name, Recipe, Request }
-import ./ticket { Label, Progress, Ticket, count_in }
+import ./ticket { Label, Progress, Rank, Standing, Ticket, count_in }
 
 // One component of one dish. A ticket is moved into a part and out of it, and never shared. Its
 // place in its station's line outlasts them all, and is only none until it has joined that line.
@@ -62,8 +62,8 @@ fn Part.carry_on(edit self, take earlier: Part) {
 }
 
 // Sorts the parts that are most worth keeping first.
-fn Part.rank(self) -> (Int, Int) {
-  if @ticket is some(held) { held.rank_in_line() } else { (3, 0) }
+fn Part.rank(self) -> Rank {
+  if @ticket is some(held) { held.rank_in_line() } else { Standing.no_ticket.rank() }
 }
 
 pub fn Dish.is_ready(self) -> Bool {

@@ -68,18 +68,28 @@ fn Ticket.lateness(self, started: Moment, until: Moment) -> Duration {
   until - started - @recipe.cooking_time()
 }
 
+// How far along a component is, with the furthest first.
+pub type Standing = done | cooking | waiting | no_ticket
+
+// A key that sorts by standing, and then by a number.
+pub type Rank = (Int, Int)
+
+pub fn Standing.rank(self, then: Int = 0) -> Rank { (Int(self), then) }
+
 // Sorts the food that's furthest along first.
-pub fn Ticket.rank(self) -> (Int, Int) {
-  match @progress {
-    :done(_, _) => (0, @number)
-    :cooking(_) => (1, @number)
-    :waiting => (2, @number)
+pub fn Ticket.rank(self) -> Rank {
+  standing: Standing = match @progress {
+    :done(_, _) => :done
+    :cooking(_) => :cooking
+    :waiting => :waiting
   }
+
+  standing.rank(@number)
 }
 
 // Like `rank`, but waiting tickets come in the order that cooks take them.
-pub fn Ticket.rank_in_line(self) -> (Int, Int) {
-  if @is_started() { @rank() } else { (2, @place_in_line()) }
+pub fn Ticket.rank_in_line(self) -> Rank {
+  if @is_started() { @rank() } else { Standing.waiting.rank(@place_in_line()) }
 }
 
 pub fn Ticket.title(self) -> Text { "#{@number} {@recipe.food.title()}" }
