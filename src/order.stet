@@ -241,16 +241,8 @@ fn ranked_tickets(parts: [Part]) -> List<Ticket> {
 // Gives the places of these parts to new ones at the same station, the earliest to the first
 // listed.
 fn Order.pass_on_places(edit self, given_up: [Part]) {
-  claim @name == old @name and @dishes.size == old @dishes.size
+  claim only_gains_places(self, old self)
   claim if given_up.is_empty() { @dishes == old @dishes }
-  claim every j, dish in old @dishes {
-    @dishes[j].parts.size == dish.parts.size and every k, part in dish.parts {
-      @dishes[j].parts[k].recipe == part.recipe
-        and @dishes[j].parts[k].ticket == part.ticket
-        and (part.place is none or @dishes[j].parts[k].place == part.place)
-    }
-  }
-
   claim every label: Label { @count(label) == (old self).count(label) }
 
   claim every place: Int {
@@ -284,15 +276,7 @@ fn Order.pass_on_places(edit self, given_up: [Part]) {
 
 // Gives the next places to the parts that have none, as listed.
 pub fn Order.join_line(edit self, edit next_place: Int) {
-  claim @name == old @name and @dishes.size == old @dishes.size
-  claim every j, dish in old @dishes {
-    @dishes[j].parts.size == dish.parts.size and every k, part in dish.parts {
-      @dishes[j].parts[k].recipe == part.recipe
-        and @dishes[j].parts[k].ticket == part.ticket
-        and (part.place is none or @dishes[j].parts[k].place == part.place)
-    }
-  }
-
+  claim only_gains_places(self, old self)
   claim every dish in @dishes {
     every part in dish.parts { part.place is not none }
   }
@@ -381,6 +365,19 @@ pub spec fn Order.count_placed(self, place: Int) -> Int {
 }
 
 pub spec fn Dish.count_placed(self, place: Int) -> Int { @parts.count(part => part.place == place) }
+
+// It has the same food and tickets, and each part that had a place has kept it.
+pub spec fn only_gains_places(order: Order, earlier: Order) -> Bool {
+  order.name == earlier.name
+    and order.dishes.size == earlier.dishes.size
+    and every j, dish in earlier.dishes {
+      order.dishes[j].parts.size == dish.parts.size and every k, part in dish.parts {
+        order.dishes[j].parts[k].recipe == part.recipe
+          and order.dishes[j].parts[k].ticket == part.ticket
+          and (part.place is none or order.dishes[j].parts[k].place == part.place)
+      }
+    }
+}
 
 spec fn count_vacant(vacant: Map<Name, List<Int>>, place: Int) -> Int {
   vacant.values().sum(places => places.count(free => free == place))
