@@ -155,6 +155,28 @@ spec fn tells_the_news(answer: Str) -> Bool {
     and any report.events(told) returned text { told == news and answer.starts_with(text) }
 }
 
+// What a change did to the book: it altered these orders, or found this one as it was asked for.
+type Change = made(Set<Name>) | not_needed(Name)
+
+// Makes a change and accepts it. Answers with what came of it, and what it did to the due times.
+// It's inline because the callers' claims then prove several times faster.
+inline fn carry_out<E>(
+  take turn: Turn,
+  offered: Menu,
+  make: fn(edit Book) -> Change fails E,
+) -> Text {
+  due_before = due_times(turn, offered)
+  change = make(edit turn.book)
+  turn.accept()
+  news = turn.book.take_news()
+  match change {
+    :made(orders) =>
+      report.events(news) + effects(turn, offered, orders, due_before) + report.waste(news)
+    :not_needed(name) =>
+      unchanged + report.order_status(turn.book.order(name), forecast(turn, offered))
+  }
+}
+
 pub fn amend(kitchen: Path, offered: Menu, name: Name, dishes: [Text], seen: Int?) -> Text {
   claim before Book.amend(state, amended, requests, revision) {
     amended == name and are_kept_or_split(dishes, state.dishes(name), requests) and revision == seen
@@ -166,18 +188,11 @@ pub fn amend(kitchen: Path, offered: Menu, name: Name, dishes: [Text], seen: Int
 
   claim if succeeds { (Book.amend returned false) or tells_the_news(result) }
 
-  var turn = begin(kitchen, offered)
+  turn = begin(kitchen, offered)
   requests = requests_for(dishes, turn.book.dishes(name), offered)
-  due_before = due_times(turn, offered)
-  is_changed = turn.book.amend(name, requests, seen)
-  turn.accept()
-
-  news = turn.book.take_news()
-  if not is_changed {
-    return unchanged + report.order_status(turn.book.order(name), forecast(turn, offered))
-  }
-
-  report.events(news) + effects(turn, offered, Set.of([name]), due_before) + report.waste(news)
+  carry_out(turn, offered, (edit state) => {
+    if state.amend(name, requests, seen) { :made(Set.of([name])) } else { :not_needed(name) }
+  })
 }
 
 pub fn add(kitchen: Path, offered: Menu, name: Name, dishes: [Text], seen: Int?) -> Text {
@@ -191,18 +206,16 @@ pub fn add(kitchen: Path, offered: Menu, name: Name, dishes: [Text], seen: Int?)
 
   claim if succeeds { tells_the_news(result) }
 
-  var turn = begin(kitchen, offered)
+  turn = begin(kitchen, offered)
 
   // A waiter who's trying again needs to hear that it worked, even if a dish has since left the
   // menu.
   turn.book.refuse_repeat(name, dishes.map(typed => food.dish_title(typed)), seen)
   requests = requests_for(dishes, [], offered)  // None of them is a dish that's kept.
-  due_before = due_times(turn, offered)
-  turn.book.add(name, requests, seen)
-  turn.accept()
-
-  news = turn.book.take_news()
-  report.events(news) + effects(turn, offered, Set.of([name]), due_before) + report.waste(news)
+  carry_out(turn, offered, (edit state) => {
+    state.add(name, requests, seen)
+    :made(Set.of([name]))
+  })
 }
 
 pub fn cancel(kitchen: Path, offered: Menu, name: Name) -> Text {
@@ -223,12 +236,7 @@ pub fn bin(kitchen: Path, offered: Menu, numbers: [Int]) -> Text {
 
   claim if succeeds { tells_the_news(result) }
 
-  var turn = begin(kitchen, offered)
-  due_before = due_times(turn, offered)
-  losers = turn.book.bin(numbers)
-  turn.accept()
-  news = turn.book.take_news()
-  report.events(news) + effects(turn, offered, losers, due_before) + report.waste(news)
+  carry_out(begin(kitchen, offered), offered, (edit state) => :made(state.bin(numbers)))
 }
 
 pub fn serve(kitchen: Path, offered: Menu, name: Name) -> Text {
