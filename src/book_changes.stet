@@ -50,10 +50,7 @@ pub fn Book.amend(edit self, name: Name, requests: [Request], seen: Int?) -> Boo
 // A waiter who doesn't give a revision may only be trying again, so she can't add the same dishes
 // twice.
 pub fn Book.refuse_repeat(self, name: Name, titles: [Text], seen: Int?) {
-  claim fails
-    == (seen is none
-      and @orders.first_where(order => order.name == name) is some(order)
-      and order.additions.has(titles.sorted()))
+  claim fails == @is_repeat(name, titles, seen)
 
   found = @orders.first_where(order => order.name == name) else return
   if seen is none and found.additions.has(titles.sorted()) {
@@ -61,15 +58,13 @@ pub fn Book.refuse_repeat(self, name: Name, titles: [Text], seen: Int?) {
   }
 }
 
-// Accepts more dishes for an order, as an amendment that lists the ones that it has first.
+// Accepts more dishes for an order, as an amendment that lists the ones that it has first. They
+// have to have passed `refuse_repeat`.
 pub fn Book.add(edit self, name: Name, requests: [Request], seen: Int?) {
+  proved require not @is_repeat(name, requests.map(request => request.title), seen)
   claim if fails { identical(self, old self) }
   claim if (old @orders).first_where(order => order.name == name) is some(order) {
-    if (seen is none and not was_added(order, requests)) or seen == order.revision {
-      succeeds
-    } else {
-      fails or requests.is_empty()
-    }
+    if seen is none or seen == order.revision { succeeds } else { fails or requests.is_empty() }
   } else {
     fails
   }
@@ -89,11 +84,9 @@ pub fn Book.add(edit self, name: Name, requests: [Request], seen: Int?) {
     }
   }
 
-  titles = requests.map(request => copy request.title)
-  @refuse_repeat(name, titles, seen)
   at = @position(name)
   _ = @amend(name, @dishes(name).map(dish => dish.request()) + requests, seen)
-  @orders[at].additions.push_unique(titles.sorted())
+  @orders[at].additions.push_unique(requests.map(request => copy request.title).sorted())
 }
 
 pub fn Book.cancel(edit self, name: Name) {

@@ -28,6 +28,12 @@ spec fn was_added(order: Order, requests: [Request]) -> Bool {
   order.additions.has(requests.map(request => request.title).sorted())
 }
 
+pub spec fn Book.is_repeat(self, name: Name, titles: [Text], seen: Int?) -> Bool {
+  seen is none
+    and @orders.first_where(order => order.name == name) is some(order)
+    and order.additions.has(titles.sorted())
+}
+
 spec fn has_every_ticket(order: Order) -> Bool {
   every dish in order.dishes {
     every part in dish.parts { part.ticket is not none }

@@ -79,6 +79,8 @@ pub fn Menu.split(self, text: Str) -> Request {
       and every i in 0..names.size { is_recipe_for(self, names[i], typed[1..], result.recipes[i]) }
   }
 
+  claim if succeeds { result.title == food.dish_title(text) }
+
   // Whatever the guest said reaches a cook.
   claim if succeeds {
     every word in typed[1..] {

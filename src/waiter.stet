@@ -85,6 +85,9 @@ const unchanged = "nothing has changed, since the order has these dishes already
 // A dish that the order has stays as it was ordered, and only the others go by today's menu.
 fn requests_for(dishes: [Text], ordered: [Dish], offered: Menu) -> List<Request> {
   claim if succeeds { are_kept_or_split(dishes, ordered, result) }
+  claim if succeeds {
+    result.map(request => request.title) == dishes.map(typed => food.dish_title(typed))
+  }
 
   copies = ordered.group_by(dish => dish.title)
   var times_typed = Map<Text, Int>(), requests = List<Request>()
@@ -92,6 +95,7 @@ fn requests_for(dishes: [Text], ordered: [Dish], offered: Menu) -> List<Request>
     invariant requests.size == at
       and every i in 0..at { is_kept_or_split(dishes, i, ordered, requests[i]) }
 
+    invariant every i in 0..at { requests[i].title == food.dish_title(dishes[i]) }
     invariant every title: Text {
       (times_typed.get(title) else 0) == count_titled(dishes[..at], title)
     }
