@@ -1,9 +1,8 @@
 // Tickets that have several files at their station, as when a backup is copied over the kitchen.
-import sim
 import server/scenarios {
   power_loss, read_file, remove_file, run_command, start_command, wait, write_file,
 }
-import ./scenes { chase, cook_all, in_kitchen }
+import ./scenes { chase, cook_all, cut_in, in_kitchen }
 
 with scenarios
 
@@ -90,12 +89,8 @@ test "wherever serving and a cook cut into each other, no copy of the served tic
   set_time_limit(120s)
   in_kitchen(() => {
     order_fries_with_files(["waiting", "cooking", "done"])
-    (paused, other, last) = each(("serve t1", quick_cook, 200), (quick_cook, "serve t1", 40))
-    operation = each(1..=last)
-    (first, second) =
-      sim.pause_at_file_operation(operation, 1m, () => answer_to(paused), _ => answer_to(other))
-
-    if operation == last { expect second is none }  // So no operation was left out.
+    (paused, other, limit) = each(("serve t1", quick_cook, 200), (quick_cook, "serve t1", 40))
+    (first, second) = cut_in(limit, () => answer_to(paused), () => answer_to(other))
     expect not (first + (second else "")).contains("when it's done")
   })
 }
@@ -113,20 +108,17 @@ test "wherever a claim and a restore cut into a cook or a waiter, the ticket is 
   set_time_limit(120s)
   in_kitchen(() => {
     backup = order_fries()
-    (paused, last) = each(("cancel t1", 200), (quick_cook, 80))
-    operation = each(1..=last)
-    (first, second) = sim.pause_at_file_operation(
-      operation,
-      1m,
+    (paused, limit) = each(("cancel t1", 200), (quick_cook, 80))
+    (first, second) = cut_in(
+      limit,
       () => answer_to(paused),
-      _ => {
+      () => {
         said = answer_to(quick_cook)
         if said.contains("started") { write_file("stations/fryer/1.waiting", backup) }
         said
       },
     )
 
-    if operation == last { expect second is none }  // So no operation was left out.
     told = first + (second else "") + cook_all("fryer")
     expect told.count("started #1") + told.count("caught") == 1
   })

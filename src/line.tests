@@ -1,8 +1,7 @@
 // Places in line, as waiters and cooks see them.
-import sim
 import server/scenarios { read_file, remove_file, run_command, start_command, wait, write_file }
 import ./samples { menu_json }
-import ./scenes { chase, cook_all, in_kitchen, revision_of, start_one, write_old_kitchen }
+import ./scenes { chase, cook_all, cut_in, in_kitchen, revision_of, start_one, write_old_kitchen }
 
 with scenarios
 
@@ -47,15 +46,12 @@ test "wherever a cook comes free while tickets are shown, the earliest of them i
 
     // They're ordered again as #5, #6 and #7, in the first, third and second places.
     for number in 2..=4 { remove_file("stations/fryer/{number}.waiting") }
-    operation = each(1..=360)
-    (_, cook) = sim.pause_at_file_operation(
-      operation,
-      1m,
+    (_, cook) = cut_in(
+      360,
       () => run_command("show"),
-      _ => run_command("station fryer --until-idle", input: "\n5\n\n").stdout,
+      () => run_command("station fryer --until-idle", input: "\n5\n\n").stdout,
     )
 
-    if operation == 360 { expect cook is none }  // So no operation was left out.
     started = (cook else "").lines().filter(row => row.starts_with("started"))
     expect [5, 7][..started.size] == started.map(row => number_in(row))
   })

@@ -1,10 +1,9 @@
 // What housekeeping in the kitchen's folder does to the food.
 import file_details
-import sim
 import system { FileTime }
 import server/scenarios { main_host, power_loss, read_file, run_command, wait, write_file }
 import ./samples { menu_json }
-import ./scenes { abandon_kitchens, chase, cook_all, in_kitchen, refusal, start_one }
+import ./scenes { abandon_kitchens, chase, cook_all, cut_in, in_kitchen, refusal, start_one }
 
 with scenarios
 
@@ -88,19 +87,16 @@ test "a cook who loses a ticket to another doesn't alter its time" {
   in_kitchen(() => {
     write_file("menu.json", menu_json.replace("600", "30"))
     _ = chase("order t1 fries")
-    operation = each(1..=60)
-    (_, other) = sim.pause_at_file_operation(
-      operation,
-      1m,
+    (_, other) = cut_in(
+      60,
       () => run_command("station fryer --until-idle", input: "\n1\n"),
-      _ => {
+      () => {
         result = run_command("station fryer --until-idle", input: "\n1\n")
         wait(40s)
         result.stdout
       },
     )
 
-    if operation == 60 { expect other is none }  // So no operation was left out.
     if other is some(said) and said.contains("done #1") {
       expect chase("cancel t1").ends_with("wasted: #1 fries")
     }
@@ -214,15 +210,8 @@ test "wherever the renaming of a folder cuts into a command, no food is lost or 
     _ = chase("order t2 fries")
     is_nested = each(false, true)
     moved: Path = if is_nested { "stations/grill/fryer" } else { "stations/deep" }
-    operation = each(1..=200)
-    (_, renamed) = sim.pause_at_file_operation(
-      operation,
-      1m,
-      () => run_command("cancel t1"),
-      _ => rename("stations/fryer", moved),
-    )
-
-    if operation == 200 { expect renamed is none }  // So no operation was left out.
+    (_, renamed) =
+      cut_in(200, () => run_command("cancel t1"), () => rename("stations/fryer", moved))
     if renamed is not none {
       main_host().run_function(() => io.remove("stations/fryer"))
       rename(moved, "stations/fryer")

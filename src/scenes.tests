@@ -1,5 +1,6 @@
 // Helpers for the tests that run the real main on a simulated machine.
 import json
+import sim
 import server/scenarios { run_command, wait, write_file }
 import ./food { Recipe }
 import ./main
@@ -34,6 +35,19 @@ pub fn cook_all(station: Str) -> Text { chase("station {station} --timer --until
 // Has a cook claim a station's next ticket, and walk away from it.
 pub fn start_one(station: Str) {
   expect run_command("station {station} --until-idle", input: "\n").stdout.contains("started #")
+}
+
+// Runs the test once for each file operation of `first`, which is paused there while `second` runs,
+// and with no `second` too. `limit` has to be more operations than `first` has.
+pub fn cut_in<A, B>(
+  limit: Int,
+  first: concurrent fn() -> A,
+  second: concurrent fn() -> B,
+) -> (A, B?) {
+  operation = each(1..=limit)
+  results = sim.pause_at_file_operation(operation, 1m, first, _ => second())
+  if operation == limit { expect results.1 is none }  // So no operation was left out.
+  results
 }
 
 // Fills each folder as a terminal might have left it on dying ten minutes ago. It has tickets in

@@ -1,8 +1,7 @@
 // Food that was left unfinished for too long.
-import sim
 import server/scenarios { move_clock, power_loss, run_command, start_command, wait, write_file }
 import ./samples { menu_json }
-import ./scenes { chase, cook_all, in_kitchen, start_one }
+import ./scenes { chase, cook_all, cut_in, in_kitchen, start_one }
 
 with scenarios
 
@@ -108,16 +107,9 @@ test "whatever fails while stale food is finished or binned, it's wasted once an
 test "wherever finishing and binning cut into each other, stale food is wasted once" {
   set_time_limit(120s)
   with_stale_spare(() => {
-    (paused, other, last) = each((timer, "show", 80), ("show", timer, 240))
-    operation = each(1..=last)
-    (first, second) = sim.pause_at_file_operation(
-      operation,
-      1m,
-      () => run_command(paused).exit_code,
-      _ => run_command(other).exit_code,
-    )
-
-    if operation == last { expect second is none }  // So no operation was left out.
+    (paused, other, limit) = each((timer, "show", 80), ("show", timer, 240))
+    (first, second) =
+      cut_in(limit, () => run_command(paused).exit_code, () => run_command(other).exit_code)
     expect first == 0 and second is none | some(0)
   })
 }

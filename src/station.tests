@@ -1,8 +1,7 @@
-import sim
 import tasks
 import server/scenarios { becomes_true, remove_file, run_command, start_command, wait, write_file }
 import ./samples { menu_json }
-import ./scenes { chase, cook_all, in_kitchen, refusal, start_one }
+import ./scenes { chase, cook_all, cut_in, in_kitchen, refusal, start_one }
 
 with scenarios
 
@@ -118,11 +117,7 @@ test "wherever one cook cuts into another's claim or takeover, the food is cooke
     is_abandoned = each(false, true)
     if is_abandoned { start_one("fryer") }
 
-    operation = each(1..=60)
-    (paused, other) =
-      sim.pause_at_file_operation(operation, 1m, cook_first_fries, _ => cook_first_fries())
-
-    if operation == 60 { expect other is none }  // So no operation was left out.
+    (paused, other) = cut_in(60, cook_first_fries, cook_first_fries)
     verb = if is_abandoned { "took over" } else { "started" }
     expect paused + (other else "") == "{verb} #1 fries\ndone #1 fries"
   })

@@ -1,10 +1,9 @@
 // Terminals and stations that run at the same time, and that die at any point.
-import sim
 import tasks
 import server/scenarios {
   CommandResult, check_all_or_nothing, check_concurrent, power_loss, run_command,
 }
-import ./scenes { chase, cook_all, in_kitchen }
+import ./scenes { chase, cook_all, cut_in, in_kitchen }
 
 with scenarios
 
@@ -16,17 +15,10 @@ fn says(output: Str, word: Str, number: Int) -> Bool {
 
 const claim_fries = "station fryer --until-idle"
 
-// Pauses one command before a file operation, and runs the other during the pause. If the first has
-// fewer operations than that, the other runs after it.
-fn interrupt(operation: Int, last: Int, paused: Str, other: Str) -> (CommandResult, CommandResult) {
-  (first, second) = sim.pause_at_file_operation(
-    operation,
-    1m,
-    () => run_command(paused, input: "\n"),
-    _ => run_command(other, input: "\n"),
-  )
-
-  if operation == last { expect second is none }  // So no operation was left out.
+// Has the other command cut into the paused one, or run after it if that has ended.
+fn race(limit: Int, paused: Str, other: Str) -> (CommandResult, CommandResult) {
+  (first, second) =
+    cut_in(limit, () => run_command(paused, input: "\n"), () => run_command(other, input: "\n"))
   (first, second else run_command(other, input: "\n"))
 }
 
@@ -41,7 +33,7 @@ fn check_one_winner(waiter: CommandResult, cook: CommandResult) {
 test "wherever a claim cuts into an amendment, just one of them gets the ticket" {
   in_kitchen(() => {
     _ = chase("order t4 fries")
-    (waiter, cook) = interrupt(each(1..=150), 150, "amend t4 salad", claim_fries)
+    (waiter, cook) = race(150, "amend t4 salad", claim_fries)
     check_one_winner(waiter, cook)
   })
 }
@@ -49,7 +41,7 @@ test "wherever a claim cuts into an amendment, just one of them gets the ticket"
 test "wherever an amendment cuts into a claim, just one of them gets the ticket" {
   in_kitchen(() => {
     _ = chase("order t4 fries")
-    (cook, waiter) = interrupt(each(1..=40), 40, claim_fries, "amend t4 salad")
+    (cook, waiter) = race(40, claim_fries, "amend t4 salad")
     check_one_winner(waiter, cook)
   })
 }
@@ -66,7 +58,7 @@ fn with_fries_to_reuse(scene: fn()) {
 
 test "a spare only replaces a ticket that was caught" {
   with_fries_to_reuse(() => {
-    (waiter, cook) = interrupt(each(1..=150), 150, "cancel t1", claim_fries)
+    (waiter, cook) = race(150, "cancel t1", claim_fries)
     was_started = says(cook.stdout, "started", 2)
     expect says(waiter.stdout, "reused", 1) == not was_started
     expect says(waiter.stdout, "wasted", 1) == was_started
