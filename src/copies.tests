@@ -2,7 +2,7 @@
 import server/scenarios {
   power_loss, read_file, remove_file, run_command, start_command, wait, write_file,
 }
-import ./scenes { chase, cook_all, cut_in, in_kitchen }
+import ./scenes { chase, cook_all, cut_in, fry_by_hand, fry_by_timer, in_kitchen }
 
 with scenarios
 
@@ -15,7 +15,7 @@ fn order_fries() -> Text {
 test "a restored ticket isn't started while its first cook has it" {
   in_kitchen(() => {
     backup = order_fries()
-    first = start_command("station fryer --timer --until-idle")
+    first = start_command(fry_by_timer)
     wait(1s)
     write_file("stations/fryer/1.waiting", backup)
     expect cook_all("fryer") == ""
@@ -47,8 +47,6 @@ fn order_fries_with_files(names: [Text]) {
   for name in names { write_file("stations/fryer/1.{name}", contents) }
 }
 
-const cook = "station fryer --timer --until-idle"
-
 // Returns how each command ends, in a kitchen where #1 has these files.
 fn outcomes(names: [Text], commands: Str) -> List<Text> {
   var results = List<Text>()
@@ -68,16 +66,13 @@ test "whichever files a ticket has, all goes as if it had just the one that's fu
   names = stages.filter(_ => each(false, true))
   furthest = names.last() else return
   commands = each(
-    "{cook},show,{cook},serve t1,{cook},show",
-    "cancel t1,{cook},order t2 fries fries,{cook},serve t2,show",
-    "amend t1 salad,bin 1,{cook},bin 1,{cook},show",
+    "{fry_by_timer},show,{fry_by_timer},serve t1,{fry_by_timer},show",
+    "cancel t1,{fry_by_timer},order t2 fries fries,{fry_by_timer},serve t2,show",
+    "amend t1 salad,bin 1,{fry_by_timer},bin 1,{fry_by_timer},show",
   )
 
   expect outcomes(names, commands) == outcomes([furthest], commands)
 }
-
-// This cook takes no time, since a file operation fails if it's paused for minutes.
-const quick_cook = "station fryer --until-idle"
 
 fn answer_to(command: Str) -> Text {
   result = run_command(command, input: "\n1\n")
@@ -89,7 +84,7 @@ test "wherever serving and a cook cut into each other, no copy of the served tic
   set_time_limit(120s)
   in_kitchen(() => {
     order_fries_with_files(["waiting", "cooking", "done"])
-    (paused, other, limit) = each(("serve t1", quick_cook, 200), (quick_cook, "serve t1", 40))
+    (paused, other, limit) = each(("serve t1", fry_by_hand, 200), (fry_by_hand, "serve t1", 40))
     (first, second) = cut_in(limit, () => answer_to(paused), () => answer_to(other))
     expect not (first + (second else "")).contains("when it's done")
   })
@@ -108,12 +103,12 @@ test "wherever a claim and a restore cut into a cook or a waiter, the ticket is 
   set_time_limit(120s)
   in_kitchen(() => {
     backup = order_fries()
-    (paused, limit) = each(("cancel t1", 200), (quick_cook, 80))
+    (paused, limit) = each(("cancel t1", 200), (fry_by_hand, 80))
     (first, second) = cut_in(
       limit,
       () => answer_to(paused),
       () => {
-        said = answer_to(quick_cook)
+        said = answer_to(fry_by_hand)
         if said.contains("started") { write_file("stations/fryer/1.waiting", backup) }
         said
       },

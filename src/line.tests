@@ -1,7 +1,10 @@
 // Places in line, as waiters and cooks see them.
 import server/scenarios { read_file, remove_file, run_command, start_command, wait, write_file }
-import ./samples { menu_json }
-import ./scenes { chase, cook_all, cut_in, in_kitchen, revision_of, start_one, write_old_kitchen }
+import ./samples { menu_json, menu_with_spare_seconds }
+import ./scenes {
+  chase, cook_all, cut_in, fry_by_hand, fry_by_timer, in_kitchen, revision_of, start_one,
+  write_old_kitchen,
+}
 
 with scenarios
 
@@ -49,7 +52,7 @@ test "wherever a cook comes free while tickets are shown, the earliest of them i
     (_, cook) = cut_in(
       360,
       () => run_command("show"),
-      () => run_command("station fryer --until-idle", input: "\n5\n\n").stdout,
+      () => run_command(fry_by_hand, input: "\n5\n\n").stdout,
     )
 
     started = (cook else "").lines().filter(row => row.starts_with("started"))
@@ -61,7 +64,7 @@ test "a damaged ticket doesn't hold up those before it" {
   in_kitchen(() => {
     order_two_out_of_turn()
     write_file("stations/fryer/2.waiting", "fries")
-    result = run_command("station fryer --timer --until-idle")
+    result = run_command(fry_by_timer)
     expect result.stdout == "started #3 fries\ndone #3 fries\n"
     expect result.exit_code == 1 and result.stderr.contains("2.waiting is damaged")
   })
@@ -228,7 +231,7 @@ fn without_first_additions(saved: Str) -> Text {
 fn after_extra_meal(steps: Steps, meal: Meal, verb: Str) -> (Text, Text?) {
   var outcome: (Text, Text?) = ("", none)
   in_kitchen(() => {
-    write_file("menu.json", menu_json.replace("600", "60000"))
+    write_file("menu.json", menu_with_spare_seconds(60_000))
     for guests in Table.all { _ = chase("order {guests.name} steak-frites fries") }
     for step in steps { take_step(step) }
 
@@ -262,7 +265,7 @@ test "whatever was changed, lost or binned, each table is ready in the minute th
   set_time_limit(120s)
   in_kitchen(() => {
     // A spare that expired between two commands would be reported by the second.
-    write_file("menu.json", menu_json.replace("600", "60000"))
+    write_file("menu.json", menu_with_spare_seconds(60_000))
     for guests in Table.all { _ = chase("order {guests.name} steak-frites") }
     for step in steps { take_step(step) }
 

@@ -2,14 +2,16 @@
 import file_details
 import system { FileTime }
 import server/scenarios { main_host, power_loss, read_file, run_command, wait, write_file }
-import ./samples { menu_json }
-import ./scenes { abandon_kitchens, chase, cook_all, cut_in, in_kitchen, refusal, start_one }
+import ./samples { menu_json, menu_with_spare_seconds }
+import ./scenes {
+  abandon_kitchens, chase, cook_all, cut_in, fry_by_hand, in_kitchen, refusal, start_one,
+}
 
 with scenarios
 
 test "a chmod doesn't make an expired spare fresh" {
   in_kitchen(() => {
-    write_file("menu.json", menu_json.replace("600", "2"))
+    write_file("menu.json", menu_with_spare_seconds(2))
     _ = chase("order t1 fries")
     _ = cook_all("fryer")
     _ = chase("cancel t1")
@@ -63,7 +65,7 @@ test "whatever the chores, food is timed from when its cook started it and finis
 ) {
   set_time_limit(120s)
   in_kitchen(() => {
-    write_file("menu.json", menu_json.replace("600", "250").replace(`"steak", "fries"`, `"steak"`))
+    write_file("menu.json", menu_with_spare_seconds(250).replace(`"steak", "fries"`, `"steak"`))
     _ = chase("order t1 steak-frites")
     _ = keep_house(while_waiting, :waiting)
 
@@ -85,13 +87,13 @@ test "whatever the chores, food is timed from when its cook started it and finis
 
 test "a cook who loses a ticket to another doesn't alter its time" {
   in_kitchen(() => {
-    write_file("menu.json", menu_json.replace("600", "30"))
+    write_file("menu.json", menu_with_spare_seconds(30))
     _ = chase("order t1 fries")
     (_, other) = cut_in(
       60,
-      () => run_command("station fryer --until-idle", input: "\n1\n"),
+      () => run_command(fry_by_hand, input: "\n1\n"),
       () => {
-        result = run_command("station fryer --until-idle", input: "\n1\n")
+        result = run_command(fry_by_hand, input: "\n1\n")
         wait(40s)
         result.stdout
       },

@@ -6,6 +6,11 @@ import ./food { Recipe }
 import ./main
 import ./samples { menu_json, requests }
 
+// The two kinds of cook at the fryer. One who goes by hand takes no time, which suits `cut_in`,
+// since a file operation fails if it's paused for minutes.
+pub const fry_by_timer = "station fryer --timer --until-idle"
+pub const fry_by_hand = "station fryer --until-idle"
+
 pub fn in_kitchen(scene: fn()) {
   scenarios.run(main.main, autostart: false, files: [("menu.json", menu_json.utf8_lossy())], scene)
 }

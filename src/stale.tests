@@ -1,7 +1,7 @@
 // Food that was left unfinished for too long.
 import server/scenarios { move_clock, power_loss, run_command, start_command, wait, write_file }
-import ./samples { menu_json }
-import ./scenes { chase, cook_all, cut_in, in_kitchen, start_one }
+import ./samples { menu_json, menu_with_spare_seconds }
+import ./scenes { chase, cook_all, cut_in, fry_by_timer, in_kitchen, start_one }
 
 with scenarios
 
@@ -35,7 +35,7 @@ test "last night's fries are binned, even if a cook has just finished them" {
 test "whenever food is finished and given up, it's reused just if it's neither stale nor expired" {
   set_time_limit(120s)
   in_kitchen(() => {
-    write_file("menu.json", menu_json.replace("600", "60000"))
+    write_file("menu.json", menu_with_spare_seconds(60_000))
     _ = chase("order t1 fries")
     cook = start_command("station fryer")
     cook.type_text("\n")
@@ -93,11 +93,9 @@ fn with_stale_spare(scene: fn()) {
   })
 }
 
-const timer = "station fryer --timer --until-idle"
-
 test "whatever fails while stale food is finished or binned, it's wasted once and never reused" {
   with_stale_spare(() => {
-    command = each(timer, "show")
+    command = each(fry_by_timer, "show")
     _ = simulate(() => run_command(command))
     power_loss()
     _ = cook_all("fryer")
@@ -107,7 +105,7 @@ test "whatever fails while stale food is finished or binned, it's wasted once an
 test "wherever finishing and binning cut into each other, stale food is wasted once" {
   set_time_limit(120s)
   with_stale_spare(() => {
-    (paused, other, limit) = each((timer, "show", 80), ("show", timer, 240))
+    (paused, other, limit) = each((fry_by_timer, "show", 80), ("show", fry_by_timer, 240))
     (first, second) =
       cut_in(limit, () => run_command(paused).exit_code, () => run_command(other).exit_code)
     expect first == 0 and second is none | some(0)

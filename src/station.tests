@@ -1,7 +1,7 @@
 import tasks
 import server/scenarios { becomes_true, remove_file, run_command, start_command, wait, write_file }
 import ./samples { menu_json }
-import ./scenes { chase, cook_all, cut_in, in_kitchen, refusal, start_one }
+import ./scenes { chase, cook_all, cut_in, fry_by_hand, in_kitchen, refusal, start_one }
 
 with scenarios
 
@@ -69,7 +69,7 @@ test "a cook who takes over an order's last ticket gets it served" {
     start_one("fryer")
     expect refusal("serve t1") == "chase: order t1 isn't ready"
 
-    cook = run_command("station fryer --until-idle", input: "\n\n2\n3\n\n")
+    cook = run_command(fry_by_hand, input: "\n\n2\n3\n\n")
     expect cook.exit_code == 0
     expect cook.stdout == """
       press Enter for the next ticket
@@ -106,7 +106,7 @@ test "cooks who work at once never share a ticket" {
 
 // Has a cook finish ticket 1 at once if it can be taken, and returns what was said of it.
 fn cook_first_fries() -> Text {
-  result = run_command("station fryer --until-idle", input: "\n1\n")
+  result = run_command(fry_by_hand, input: "\n1\n")
   expect (result.exit_code, result.stderr) == (0, "")
   result.stdout.lines().filter(line => line.contains("#")).join("\n")
 }

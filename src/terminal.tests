@@ -3,7 +3,7 @@ import tasks
 import server/scenarios {
   CommandResult, check_all_or_nothing, check_concurrent, power_loss, run_command,
 }
-import ./scenes { chase, cook_all, cut_in, in_kitchen }
+import ./scenes { chase, cook_all, cut_in, fry_by_hand, fry_by_timer, in_kitchen }
 
 with scenarios
 
@@ -12,8 +12,6 @@ fn says(output: Str, word: Str, number: Int) -> Bool {
   output.lines()
     .any(line => line.trim_prefix("meanwhile: ").starts_with(word) and line.contains(" #{number} "))
 }
-
-const claim_fries = "station fryer --until-idle"
 
 // Has the other command cut into the paused one, or run after it if that has ended.
 fn race(limit: Int, paused: Str, other: Str) -> (CommandResult, CommandResult) {
@@ -33,7 +31,7 @@ fn check_one_winner(waiter: CommandResult, cook: CommandResult) {
 test "wherever a claim cuts into an amendment, just one of them gets the ticket" {
   in_kitchen(() => {
     _ = chase("order t4 fries")
-    (waiter, cook) = race(150, "amend t4 salad", claim_fries)
+    (waiter, cook) = race(150, "amend t4 salad", fry_by_hand)
     check_one_winner(waiter, cook)
   })
 }
@@ -41,7 +39,7 @@ test "wherever a claim cuts into an amendment, just one of them gets the ticket"
 test "wherever an amendment cuts into a claim, just one of them gets the ticket" {
   in_kitchen(() => {
     _ = chase("order t4 fries")
-    (cook, waiter) = race(40, claim_fries, "amend t4 salad")
+    (cook, waiter) = race(40, fry_by_hand, "amend t4 salad")
     check_one_winner(waiter, cook)
   })
 }
@@ -58,7 +56,7 @@ fn with_fries_to_reuse(scene: fn()) {
 
 test "a spare only replaces a ticket that was caught" {
   with_fries_to_reuse(() => {
-    (waiter, cook) = race(150, "cancel t1", claim_fries)
+    (waiter, cook) = race(150, "cancel t1", fry_by_hand)
     was_started = says(cook.stdout, "started", 2)
     expect says(waiter.stdout, "reused", 1) == not was_started
     expect says(waiter.stdout, "wasted", 1) == was_started
@@ -120,7 +118,7 @@ test "whatever fails in a race, nothing is both caught and cooked, and the guest
   in_kitchen(() => {
     _ = chase("order t4 fries")
     amend = "amend t4 fries+no-salt"
-    commands: [Str] = [amend, "station fryer --timer --until-idle"]
+    commands: [Str] = [amend, fry_by_timer]
     results = simulate(() => tasks.map_index(2, at => run_command(commands[at])))
     power_loss()
 
