@@ -143,30 +143,6 @@ test "whatever fails, dishes are added all or none" {
   })
 }
 
-test "whatever fails, a waiter who tries again with a revision gets the added dish cooked once" {
-  in_kitchen(() => {
-    _ = chase("order t1 salad")
-    _ = chase("add t1 fries+no-salt")
-    first = simulate(() => run_command("add t1 fries"))
-    power_loss()
-
-    // Any other failure has added nothing, so the very same words are accepted.
-    is_unsure = first.stderr.contains("may have been accepted")
-    if is_unsure { expect first.stderr.contains("so run the command again: ") }
-
-    is_done = first.exit_code == 0 or first.stderr.contains("was carried out")
-    if first.exit_code == 1 and not is_unsure and not is_done {
-      _ = chase("add t1 fries")
-    } else {
-      retry = run_command("add t1 fries --revision 2")
-      expect (retry.exit_code == 0 and not is_done) or retry.stderr.contains("is at revision 3")
-    }
-
-    expect cook_all("fryer").lines().filter(row => row.starts_with("done"))
-      == ["done #2 fries+no-salt", "done #3 fries"]
-  })
-}
-
 fn added_already(revision: Int) -> Text {
   "chase: these dishes were added already to order t1, and --revision {revision} adds them again"
 }
@@ -186,19 +162,40 @@ test "typing an add again is refused, and says how to add the dishes once more" 
   })
 }
 
-test "whatever fails, typing the same add again gets its dish cooked once" {
+test "whatever fails, a waiter who tries an add again gets its dish cooked once" {
+  set_time_limit(120s)
   in_kitchen(() => {
     _ = chase("order t1 salad")
-    words = each("add t1 fries", "add t1 fries --revision 1")
+    has_added = each(false, true)
+    if has_added { _ = chase("add t1 fries+no-salt") }
+
+    seen = revision_of("t1")
+    (plain, with_revision) = ("add t1 fries", "add t1 fries --revision {seen}")
+    (words, words_again, reason) = each(
+      (plain, plain, added_already(seen + 1)),
+      (with_revision, plain, added_already(seen + 1)),
+      (plain, with_revision, "chase: order t1 is at revision {seen + 1}, so look at it again"),
+    )
+
     first = simulate(() => run_command(words))
     power_loss()
 
-    retry = run_command("add t1 fries")
-    if first.exit_code == 0 or retry.exit_code != 0 {
-      expect retry.exit_code == 1 and retry.stderr.trim().ends_with(added_already(2))
+    is_unsure = first.stderr.contains("may have been accepted")
+    if is_unsure { expect first.stderr.contains("so run the command again: ") }
+
+    // Any other failure has added nothing, so it isn't taken for a repeat.
+    is_done = first.exit_code == 0 or first.stderr.contains("was carried out")
+    if first.exit_code == 1 and not is_unsure and not is_done {
+      _ = chase(plain)
+    } else {
+      retry = run_command(words_again)
+      if is_done or retry.exit_code != 0 {
+        expect retry.exit_code == 1 and retry.stderr.trim().ends_with(reason)
+      }
     }
 
-    expect cook_all("fryer") == "started #2 fries\ndone #2 fries"
+    foods = if has_added { ["#2 fries+no-salt", "#3 fries"][..] } else { ["#2 fries"][..] }
+    expect cook_all("fryer") == foods.map(food => "started {food}\ndone {food}").join("\n")
   })
 }
 
