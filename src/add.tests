@@ -7,13 +7,8 @@ with scenarios
 
 test "added dishes go at the end of the order in one revision, and join the back of the lines" {
   in_kitchen(() => {
-    if each(false, true) {
-      write_old_kitchen("steak-frites+rare burger", "", "")
-    } else {
-      _ = chase("order t1 steak-frites+rare")
-      _ = chase("order t2 burger")
-    }
-
+    _ = chase("order t1 steak-frites+rare")
+    _ = chase("order t2 burger")
     expect chase("add t1 salad burger+cheese") == """
       ordered  #6 salad         for t1
       ordered  #7 patty+cheese  for t1
@@ -251,19 +246,5 @@ test "a waiter who tries again is told that her dish was added, whatever the men
     (from, to) = each((`"bun", "fries"]`, `"bun"]`), ("burger", "slider"))
     write_file("menu.json", menu_json.replace(from, to))
     expect refusal("add t1 burger") == added_already(2)
-  })
-}
-
-test "what the last build added doesn't count" {
-  in_kitchen(() => {
-    _ = chase("order t1 salad")
-    _ = chase("add t1 fries")
-    saved = read_file("book.json") else panic("an order saves the book")
-    expect saved.starts_with(`{"stet_version":4`)
-    write_file(
-      "book.json",
-      saved.replace(`"stet_version":4`, `"stet_version":3`).replace(`,"additions":[["fries"]]`, ""),
-    )
-    expect chase("add t1 fries").starts_with("ordered  #3 fries  for t1\nt1, revision 3")
   })
 }

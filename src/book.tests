@@ -336,16 +336,14 @@ test "components join the back as listed, and keep their places whatever fills t
 }
 
 test "a book from before there were places has them by its tickets' numbers" {
-  fries = json.encode(requests("fries")[0].recipes[0])
-  dishes = [5, 0, 2].map(number => {
-    held = if number == 0 { "" } else { ",\"ticket\":\{\"number\":{number},\"recipe\":{fries}}" }
-    "\{\"title\":\"fries\",\"parts\":[\{\"recipe\":{fries}{held}}]}"
-  })
-
-  var state = Book.decode("""
-    \{"stet_version":2,"next_ticket":7,"dropped":[],"spares":[],"waste":\{},"closed_revision":0,
-    "orders":[\{"name":"t1","revision":2,"dishes":[{dishes.join(",")}]}]}
-    """)
+  saved = `
+    {"stet_version":2,"next_ticket":7,"dropped":[],"spares":[],"waste":{},"closed_revision":0,
+    "orders":[{"name":"t1","revision":2,"dishes":[
+      {"title":"fries","parts":[{"recipe":FRIES,"ticket":{"number":5,"recipe":FRIES}}]},
+      {"title":"fries","parts":[{"recipe":FRIES}]},
+      {"title":"fries","parts":[{"recipe":FRIES,"ticket":{"number":2,"recipe":FRIES}}]}]}]}
+    `
+  var state = Book.decode(saved.replace("FRIES", json.encode(requests("fries")[0].recipes[0])))
 
   _ = state.open("t2", requests("fries"))
   _ = state.settle(Moment.epoch(), spare_life, _ => :lost)

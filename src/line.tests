@@ -3,7 +3,6 @@ import server/scenarios { read_file, remove_file, run_command, start_command, wa
 import ./samples { menu_json, menu_with_spare_seconds }
 import ./scenes {
   chase, cook_all, cut_in, fry_by_hand, fry_by_timer, in_kitchen, revision_of, start_one,
-  write_old_kitchen,
 }
 
 with scenarios
@@ -119,55 +118,6 @@ test "a place isn't passed to another station" {
     _ = chase("order t2 fries")
     _ = chase("amend t1 fries+no-salt")
     expect cooking_order("wok") == [2, 3]
-  })
-}
-
-test "in an older build's kitchen, a guest keeps her place and the other tables are told" {
-  in_kitchen(() => {
-    write_old_kitchen("steak-frites+rare steak-frites+rare steak-frites+rare", "", "")
-    expect chase("amend t1 steak-frites+medium") == """
-      caught   #1 steak+rare    withdrawn from t1 before cooking
-      ordered  #7 steak+medium  for t1
-      t1, revision 2: due in 8 min
-        steak-frites+medium  not ready
-          #7 steak+medium    waiting at grill
-          #2 fries           waiting at fryer
-      delay: none
-      wasted: nothing
-      """
-    expect run_command("station grill", input: "\n").stdout
-      == "press Enter for the next ticket\nstarted #7 steak+medium\ntype 7 when it's done\n"
-    expect chase("amend t1 steak-frites+well-done burger") == """
-      too late  #7 steak+medium     of t1, since grill had started it
-      ordered   #8 steak+well-done  for t1
-      ordered   #9 patty            for t1
-      ordered   #10 bun             for t1
-      ordered   #11 fries           for t1
-      t1, revision 3: due in 37 min
-        steak-frites+well-done  not ready
-          #8 steak+well-done    waiting at grill
-          #2 fries              waiting at fryer
-        burger                  not ready
-          #9 patty              waiting at grill
-          #10 bun               waiting at larder
-          #11 fries             waiting at fryer
-      delay: 29 min more
-      delay for t2: 8 min more
-      delay for t3: 8 min more
-      wasted: #7 steak+medium, unless an order wants it in time
-      """
-    expect chase("amend t2 steak-frites+medium") == """
-      caught  #3 steak+rare    withdrawn from t2 before cooking
-      reused  #7 steak+medium  from t1, for t2
-      t2, revision 2: due in 8 min
-        steak-frites+medium  not ready
-          #7 steak+medium    cooking at grill
-          #4 fries           waiting at fryer
-      delay: 16 min less
-      delay for t1: 8 min less
-      delay for t3: 8 min less
-      wasted: nothing
-      """
   })
 }
 

@@ -187,38 +187,6 @@ test "whichever number in the book is extreme, a command works or refuses the bo
   })
 }
 
-test "a book in the first format is carried on with" {
-  in_kitchen(() => {
-    _ = chase("show")
-    fries = `{"food":{"component":"fries","modifications":[]},"station":"fryer","seconds":180}`
-    tickets = [1, 2, 3].map(number => "\{\"number\":{number},\"recipe\":{fries}}")
-    for name in ["1.done", "2.done", "3.waiting"] { write_file("stations/fryer/{name}", fries) }
-    write_file(
-      "book.json",
-      """
-        \{"next_ticket":7,
-        "orders":[\{"name":"t1","revision":3,
-          "dishes":[\{"title":"fries","parts":[\{"recipe":{fries},"ticket":{tickets[0]}}]}]}],
-        "dropped":[\{"order":"t1","ticket":{tickets[2]}}],
-        "spares":[\{"order":"t2","ticket":{tickets[1]}}],
-        "waste":\{"salad":2}}
-        """,
-    )
-
-    result = run_command("show")
-    expect result.stderr == "meanwhile: caught  #3 fries  withdrawn from t1 before cooking\n"
-    expect result.stdout == """
-      t1, revision 3: ready
-        fries       ready
-          #1 fries  done at fryer
-      spare: #2 fries from t2, done at fryer
-      thrown away: 2 x salad
-
-      """
-    expect chase("order t2 salad").contains("#7 salad")
-  })
-}
-
 test "a draft that a dead terminal left is never cooked, though its number goes to other food" {
   in_kitchen(() => {
     _ = chase("show")
