@@ -1,7 +1,7 @@
 // Adding dishes to an open order.
 import server/scenarios { check_all_or_nothing, power_loss, read_file, run_command, write_file }
 import ./samples { menu_json }
-import ./scenes { chase, cook_all, in_kitchen, refusal, revision_of, write_old_kitchen }
+import ./scenes { chase, cook_all, in_kitchen, refusal, revision_of }
 
 with scenarios
 
@@ -144,7 +144,7 @@ fn added_already(revision: Int) -> Text {
 
 test "typing an add again is refused, and says how to add the dishes once more" {
   in_kitchen(() => {
-    write_old_kitchen("fries", "", "")
+    _ = chase("order t1 fries")
     expect chase("add t1 fries salad+no-nuts").contains("t1, revision 2: due in 6 min")
     saved = read_file("book.json")
     expect refusal("add t1 salad+no-nuts fries") == added_already(2)

@@ -2,18 +2,20 @@
 import server/scenarios {
   check_all_or_nothing, move_clock, power_loss, read_file, run_command, write_file,
 }
+import ./kitchens { write_kitchen }
 import ./samples { menu_json }
-import ./scenes { chase, cook_all, in_kitchen, refusal, start_one, write_old_kitchen }
+import ./scenes { chase, cook_all, in_kitchen, refusal, start_one }
 
 with scenarios
 
 test "spoiled food is replaced by a spare or a new ticket, in the place that it had" {
   in_kitchen(() => {
-    write_old_kitchen(
-      "steak-frites+rare steak-salad+medium",
-      "fries salad+no-nuts",
-      "done done waiting done done done",
-    )
+    write_kitchen([
+      :ordered("t1", "steak-frites+rare", "1.done 2.done"),
+      :ordered("t2", "steak-salad+medium", "3.waiting 4.done"),
+      :spare("t3", "fries", "5.done"),
+      :spare("t3", "salad+no-nuts", "6.done"),
+    ])
 
     expect chase("bin 2 1 2") == """
       binned   #1 steak+rare  from t1, since it was spoiled
@@ -90,7 +92,7 @@ test "a spare can only be binned once it's finished, and its old order isn't sho
 
 test "a spare that has just expired isn't counted again" {
   in_kitchen(() => {
-    write_old_kitchen("", "fries", "done")
+    write_kitchen([:spare("t3", "fries", "1.done")])
     move_clock(10m)
     expect refusal("bin 1").ends_with("\nchase: #1 isn't finished food, so nothing was binned")
     expect chase("show") == "no open orders\nthrown away: 1 x fries"
@@ -99,7 +101,13 @@ test "a spare that has just expired isn't counted again" {
 
 test "the oldest order gets the one spare that isn't spoiled too" {
   in_kitchen(() => {
-    write_old_kitchen("fries fries", "fries fries", "done done done done")
+    write_kitchen([
+      :ordered("t1", "fries", "1.done"),
+      :ordered("t2", "fries", "2.done"),
+      :spare("t3", "fries", "3.done"),
+      :spare("t3", "fries", "4.done"),
+    ])
+
     expect chase("bin 3 2 1") == """
       binned   #1 fries  from t1, since it was spoiled
       binned   #2 fries  from t2, since it was spoiled
@@ -142,7 +150,13 @@ test "food is made again as it was ordered, whatever the menu says and wherever 
 
 test "whatever fails, food is binned whole or not at all" {
   in_kitchen(() => {
-    write_old_kitchen("fries salad", "fries salad", "done done done done")
+    write_kitchen([
+      :ordered("t1", "fries", "1.done"),
+      :ordered("t2", "salad", "2.done"),
+      :spare("t3", "fries", "3.done"),
+      :spare("t3", "salad", "4.done"),
+    ])
+
     check_all_or_nothing("bin 1 2 4", reads: ["show"])
   })
 }

@@ -3,6 +3,7 @@ import json
 import server/scenarios {
   check_all_or_nothing, move_clock, read_file, remove_file, run_command, write_file,
 }
+import ./kitchens { write_kitchen }
 import ./samples { menu_json }
 import ./scenes { chase, cook_all, in_kitchen, refusal, start_one }
 
@@ -146,13 +147,7 @@ test "a book that has lost its orders is refused, and their tickets are kept" {
 
 test "a book that has no ticket numbers left is refused" {
   in_kitchen(() => {
-    write_file(
-      "book.json",
-      """
-        \{"stet_version":2,"next_ticket":9223372036854775807,
-        "orders":[],"dropped":[],"spares":[],"waste":\{},"closed_revision":1}
-        """,
-    )
+    write_kitchen([], next_ticket: Int.max_value())
     expect refusal("order t2 fries") == "chase: book.json: 9223372036854775807 is too large a count"
   })
 }
@@ -189,10 +184,7 @@ test "whichever number in the book is extreme, a command works or refuses the bo
 
 test "a draft that a dead terminal left is never cooked, though its number goes to other food" {
   in_kitchen(() => {
-    _ = chase("show")
-    draft = `{"food":{"component":"fries","modifications":[]},"station":"fryer","seconds":180}`
-    write_file("stations/fryer/1.draft", draft)
-    write_file("stations/fryer/2.draft", draft)
+    write_kitchen([:not_in_book("fries", "1.draft"), :not_in_book("fries", "2.draft")])
     expect cook_all("fryer") == ""
 
     _ = chase("order t4 fries+no-salt salad")

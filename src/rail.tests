@@ -2,10 +2,9 @@
 import file_details
 import system { FileTime }
 import server/scenarios { main_host, power_loss, read_file, run_command, wait, write_file }
+import ./kitchens { abandon_kitchens }
 import ./samples { menu_json, menu_with_spare_seconds }
-import ./scenes {
-  abandon_kitchens, chase, cook_all, cut_in, fry_by_hand, in_kitchen, refusal, start_one,
-}
+import ./scenes { chase, cook_all, cut_in, fry_by_hand, in_kitchen, refusal, start_one }
 
 with scenarios
 

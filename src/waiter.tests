@@ -1,8 +1,9 @@
 // Amendments, as a waiter sees them.
 import server/scenarios { move_clock, remove_file, run_command, start_command, wait, write_file }
+import ./kitchens { abandon_kitchens, write_kitchen }
 import ./menu
 import ./samples { menu_json }
-import ./scenes { abandon_kitchens, chase, cook_all, in_kitchen, refusal, start_one }
+import ./scenes { chase, cook_all, in_kitchen, refusal, start_one }
 
 with scenarios
 
@@ -331,19 +332,7 @@ test "a spare whose file was removed is counted as waste, and never reused" {
 
 test "a command says that it has passed on the fries of an order that a dead terminal canceled" {
   in_kitchen(() => {
-    fries = `{"food":{"component":"fries","modifications":[]},"station":"fryer","seconds":180}`
-    for name in ["1.cooking", "2.waiting"] { write_file("stations/fryer/{name}", fries) }
-    write_file(
-      "book.json",
-      """
-        \{"stet_version":2,"next_ticket":3,
-        "orders":[\{"name":"t2","revision":1,"dishes":[\{"title":"fries",
-          "parts":[\{"recipe":{fries},"ticket":\{"number":2,"recipe":{fries}}}]}]}],
-        "dropped":[\{"order":"t1","ticket":\{"number":1,"recipe":{fries}}}],
-        "spares":[],"waste":\{},"closed_revision":1}
-        """,
-    )
-
+    write_kitchen([:dropped("t1", "fries", "1.cooking"), :ordered("t2", "fries", "2.waiting")])
     result = run_command("show")
     expect result.exit_code == 0
     expect result.stdout == """
