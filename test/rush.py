@@ -8,11 +8,13 @@ import json
 import os
 import random
 import re
+import signal
 import subprocess
 import threading
 import time
 from collections import Counter
 from concurrent.futures import ThreadPoolExecutor
+from pathlib import Path
 
 PROGRAM = os.environ["PROGRAM"]
 STATIONS = ["grill", "fryer"]
@@ -35,6 +37,7 @@ FOODS = {
 told = []  # all that the waiters saw
 cooked = []  # all that the cooks saw
 claimed = []  # the numbers that cooks won, as the kernel saw it
+in_hand = {}  # the food of each ticket that a cook had open when it was killed, by number
 spoiled = []  # the numbers that waiters binned
 added = []  # each dish that a waiter added to the party's order, with the revision that it made
 closing = threading.Event()
@@ -56,10 +59,30 @@ def chase(*words):
 def run_briefly(seconds, *words):
     process = start(*words)
     time.sleep(seconds)
-    process.kill()
+    try:
+        if words[0] == "station":
+            note_ticket_in_hand(process.pid)
+    finally:
+        process.kill()
     out, err = process.communicate()
     assert process.returncode in (0, -9), (words, err)
     return out + err
+
+
+def note_ticket_in_hand(pid):
+    """Stops a cook for good, and reads its ticket, which it may not have named yet.
+
+    A cook keeps the file open from before its claim until it's done, so it can be read here even
+    if a terminal has binned the food and deleted the file.
+    """
+    os.kill(pid, signal.SIGSTOP)
+    if os.waitid(os.P_PID, pid, os.WSTOPPED | os.WEXITED | os.WNOWAIT).si_code != os.CLD_STOPPED:
+        return
+    for file in Path(f"/proc/{pid}/fd").iterdir():
+        name = re.search(r"/(\d+)\.(waiting|cooking)( \(deleted\))?$", os.readlink(file))
+        if name:
+            food = json.loads(file.read_text())["food"]
+            in_hand[name[1]] = "+".join([food["component"], *food["modifications"]])
 
 
 def watch_renames():
@@ -179,6 +202,7 @@ assert len(set(kept)) == len(kept), "a portion is in two places"
 assert not set(spoiled) & set(kept), "binned food was served or kept"
 waste = {food: int(count) for count, food in re.findall(r"thrown away: (\d+) x (\S+)", board)}
 counted = Counter(started[number] for number in kept) + Counter(waste)
-assert sum(counted.values()) == len(claimed), "started food wasn't counted just once"
-assert not Counter({**too_late, **started}.values()) - counted, "food was counted as another kind"
+foods = {**in_hand, **started}
+assert in_hand.items() | too_late.items() <= foods.items(), "a ticket was named as two foods"
+assert counted == Counter(foods[number] for number in claimed), "started food wasn't counted once, as itself"
 print(f"{len(caught)} caught, {len(too_late)} too late, {len(spoiled)} binned, {len(tickets('reused', told))} reused")
